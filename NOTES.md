@@ -1,0 +1,17 @@
+# Notes
+
+## Open questions
+- **How is the carry distance measured?** The spec doesn't say. It's the straight line, in squares, between the nearest holes of two stitches, since that's where the thread runs. Stitches that touch, even at a corner, are 0 apart, and a carry of 3 crosses three bare squares. A half stitch is measured from any corner of its square, and a backstitch from its two ends.
+- **Does a backstitch count as a "stitch of its color"?** Here it does. It keeps a cross from being lone, and it can be lone itself.
+- **What's offered for a lone stitch that has no neighbor?** If no stitch of any color is within the carry distance, no change of color would save a thread start. The program says so, and she can erase the stitch or keep it.
+
+## Rules that must always hold
+1. No two of my threads share a symbol.
+2. Each of my stitches is counted exactly once, in the key and across the pages, even where pages overlap.
+3. A stitch is called lone only when no other stitch of its color is within the distance that I'll carry thread, and no such stitch is missed.
+4. A color that I'm offered for a lone stitch really saves the thread start.
+5. Every square of my chart is printed on some page.
+6. The shopping list never has less thread than the estimate calls for.
+7. I don't lose work: any change can be undone, and saving never overwrites a file that isn't the chart I opened.
+
+## Other rules
