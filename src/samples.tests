@@ -1,0 +1,55 @@
+// Small charts for tests.
+import ./chart { Chart, Edit }
+import ./palette { Floss, Palette, Rgb }
+import ./setup { Setup, Side }
+import ./stitches { Kind, Point, Stitch, segments_between }
+import ./symbols { Symbol }
+
+pub const red: Symbol = 0
+pub const pink: Symbol = 1
+pub const blue: Symbol = 2
+
+pub fn floss(name: Str, r: u8, g: u8, b: u8) -> Floss {
+  Floss { code: name.upper_ascii(), name, color: Rgb { red: r, green: g, blue: b } }
+}
+
+// Returns a chart with red, pink and blue threads.
+pub fn chart_of(width: Side, height: Side, all: [Stitch]) -> Chart {
+  var threads = Palette.new()
+  for each in [floss("Red", 200, 30, 40), floss("Pink", 230, 90, 110), floss("Blue", 20, 60, 170)] {
+    _ = threads.add(each)
+  }
+
+  var made = Chart.new(Setup { width, height, palette: threads })
+  _ = made.apply(:stitch(all.map(stitch => Edit.put(stitch))))
+  made
+}
+
+pub fn full(x: Int, y: Int, thread: Symbol) -> Stitch {
+  Stitch { shape: :full(Point { x, y }), thread }
+}
+
+pub fn half(x: Int, y: Int, thread: Symbol) -> Stitch {
+  Stitch { shape: :half(Point { x, y }, :rising), thread }
+}
+
+// Returns the first backstitch of the line between two corners.
+pub fn back(from: (Int, Int), to: (Int, Int), thread: Symbol) -> Stitch {
+  line = segments_between(Point { x: from.0, y: from.1 }, Point { x: to.0, y: to.1 })
+  Stitch { shape: :back(line[0]), thread }
+}
+
+type Small = Int where 0 <= it < 8
+type Color = Int where 0 <= it < 3
+
+// A generated stitch that fits on a chart of 9 by 9, where stitches often meet.
+pub data Sketch { x: Small, y: Small, other: Small, kind: Kind, color: Color }
+
+pub fn Sketch.stitch(self) -> Stitch {
+  thread = Symbol(@color)
+  match @kind {
+    :full => full(@x, @y, thread)
+    :half => half(@x, @y, thread)
+    :back => back((@x + 1, @y + 1), (@other, @y), thread)
+  }
+}
