@@ -1,0 +1,202 @@
+// Drawing on a chart: the cursor, the tools and the thread in the needle. This module knows
+// nothing about the screen.
+import ./chart { Chart, Edit }
+import ./history { History }
+import ./palette { Thread }
+import ./setup { Setup }
+import ./stitches { Kind, Place, Point, Shape, Stitch, segments_between }
+import ./symbols { Symbol }
+
+pub table Tool | title: Str {
+  full         | "Full stitch"
+  rising       | "Half stitch /"
+  falling      | "Half stitch \\"
+  eraser       | "Eraser"
+  back         | "Backstitch"
+}
+
+pub type Editor {
+  pub readonly history: History,
+  // A corner while the tool is the backstitch, and otherwise a square.
+  pub readonly cursor: Point = Point { x: 0, y: 0 },
+  pub readonly tool: Tool = :full,
+  // The position in the palette of the thread in the needle.
+  pub readonly selected: Size = 0,
+  // While the pen is down, moving draws.
+  pub readonly is_pen_down: Bool = false,
+  // Where the line of backstitch that's being drawn begins.
+  pub readonly anchor: Point? = none,
+}
+
+pub fn Editor.new(take start: Chart) -> Editor { Editor { history: History(start) } }
+
+pub fn Editor.chart(self) -> read Chart { @history.chart.value }
+
+pub fn Editor.setup(self) -> read Setup { @history.chart.setup }
+
+// It's none only if the palette is empty.
+pub fn Editor.thread(self) -> read Thread? { @setup().palette.threads.get(@selected) }
+
+// Selects the thread at this position in the palette, counting around its ends.
+pub fn Editor.select(edit self, position: Int) {
+  count = @setup().palette.threads.size
+  if count > 0 { @selected = position.floor_mod(count) }
+}
+
+// Selects the thread of the stitch under the cursor.
+pub fn Editor.pick_up_thread(edit self) {
+  stitch = @chart().at(@places_at_cursor().first() else return) else return
+  @selected = @setup().palette.position(stitch.thread)
+}
+
+pub fn Editor.choose_tool(edit self, tool: Tool) {
+  @tool = tool
+  @lift()
+  @settle()
+}
+
+// Lifts the pen, and ends a line of backstitch.
+pub fn Editor.lift(edit self) { (@is_pen_down, @anchor) = (false, none) }
+
+pub fn Editor.toggle_pen(edit self) {
+  if @is_pen_down { return @lift() }
+  @lift()
+  @is_pen_down = true
+  @draw([@cursor])
+}
+
+// Moves the cursor along a row or a column, as far as the edge.
+pub fn Editor.move(edit self, across: Int, down: Int) {
+  from = @cursor
+  @cursor = @nearest_on_chart(from.x + across, from.y + down)
+  if not @is_pen_down { return }
+  if @tool is :back { return @draw_line(from) }
+  @draw(
+    segments_between(from, @cursor).flat_map(step => [step.from, step.to]).filter(at => at != from)
+  )
+}
+
+// Uses the tool at the cursor. A backstitch takes two presses, one for each end, and the line
+// carries on from there until the same corner is pressed twice.
+pub fn Editor.press(edit self) {
+  if @tool is not :back { return @draw([@cursor]) }
+  if @anchor is some(from) { @draw_line(from) }
+  @anchor = if @anchor == @cursor { none } else { @cursor }
+}
+
+// Erases the square under the cursor. With the backstitch tool, it erases along the line that's
+// being drawn, or else the backstitches that end at the cursor.
+pub fn Editor.erase(edit self) {
+  places = if @anchor is some(from) and from != @cursor {
+    segments_between(from, @cursor).map(segment => Place.line(segment))
+  } else {
+    @places_at_cursor()
+  }
+
+  @change_stitches(places.map(place => Edit.erase(place)))
+  @anchor = none
+}
+
+// Uses the tool on the cursor's square, and on all the squares like it that join it by their sides.
+pub fn Editor.fill(edit self) {
+  if @tool is not :back { @draw(patch(@chart(), @cursor)) }
+}
+
+// Makes the edits as one step of the history. Those that would change nothing are left out.
+pub fn Editor.change_stitches(edit self, edits: [Edit]) {
+  needed = edits.filter(each => match each {
+    :put(stitch) => @chart().at(stitch.place()) != stitch
+    :erase(place) => @chart().at(place) is not none
+  })
+
+  if needed.is_empty() { return }
+  @history.apply(:stitch(needed)) catch _ { panic("only a setup can be refused") }
+}
+
+pub fn Editor.set_up(edit self, changed: Setup) {
+  if changed != @setup() { @history.apply(:set_up(changed)) }
+  @lift()
+  @settle()
+}
+
+pub fn Editor.undo(edit self) -> Bool {
+  is_undone = @history.undo()
+  @lift()
+  @settle()
+  is_undone
+}
+
+pub fn Editor.redo(edit self) -> Bool {
+  is_redone = @history.redo()
+  @lift()
+  @settle()
+  is_redone
+}
+
+// Brings the cursor and the selection back within a chart or a palette that has shrunk.
+fn Editor.settle(edit self) {
+  @cursor = @nearest_on_chart(@cursor.x, @cursor.y)
+  @selected = min(@selected, max(@setup().palette.threads.size - 1, 0))
+}
+
+fn Editor.nearest_on_chart(self, x: Int, y: Int) -> Point {
+  // A side has one more corner than it has squares.
+  inset = if @tool is :back { 0 } else { 1 }
+  Point { x: x.clamp(0, @setup().width - inset), y: y.clamp(0, @setup().height - inset) }
+}
+
+fn Editor.places_at_cursor(self) -> List<Place> {
+  if @tool is not :back { return [:square(@cursor)] }
+  @chart().by_place.keys().filter(place => {
+    place is :line(line) and (line.from == @cursor or line.to == @cursor)
+  })
+}
+
+fn Editor.draw(edit self, squares: [Point]) {
+  symbol = @thread()?.symbol else return
+  @change_stitches(squares.filter_map(square => square_edit(@tool, square, symbol)))
+}
+
+fn square_edit(tool: Tool, square: Point, thread: Symbol) -> Edit? {
+  shape: Shape = match tool {
+    :full => :full(square)
+    :rising => :half(square, :rising)
+    :falling => :half(square, :falling)
+    :eraser => return :erase(:square(square))
+    :back => return none
+  }
+
+  :put(Stitch { shape, thread })
+}
+
+fn Editor.draw_line(edit self, from: Point) {
+  thread = @thread()?.symbol else return
+  line = segments_between(from, @cursor)
+  @change_stitches(line.map(segment => Edit.put(Stitch { shape: :back(segment), thread })))
+}
+
+// Returns the squares that can be reached from `start` through squares of the same thread and kind,
+// or through bare ones if it's bare.
+fn patch(within: Chart, start: Point) -> List<Point> {
+  wanted = contents(within, start)
+  var found: List<Point> = [start], seen = Set.of([start]), next = 0
+  while found.get(next) is some(square) {
+    next += 1
+    for (x, y) in [
+      (square.x - 1, square.y),
+      (square.x + 1, square.y),
+      (square.x, square.y - 1),
+      (square.x, square.y + 1),
+    ] {
+      if not (0 <= x < within.setup.width and 0 <= y < within.setup.height) { continue }
+      beside = Point { x, y }
+      if seen.add(beside) and contents(within, beside) == wanted { found.push(beside) }
+    }
+  }
+
+  found
+}
+
+fn contents(within: Chart, square: Point) -> (Symbol, Kind)? {
+  within.at(:square(square)).map(stitch => (stitch.thread, stitch.kind()))
+}
