@@ -1,7 +1,6 @@
 // The threads of one chart, each with a symbol of its own.
+import ./shades { Rgb }
 import ./symbols { Symbol }
-
-pub data Rgb { red: u8, green: u8, blue: u8 }
 
 // What a shop sells. The code, such as "DMC 310", is what tells two flosses apart.
 pub data Floss { code: Text, name: Text, color: Rgb }

@@ -1,7 +1,8 @@
 // Small charts for tests.
 import ./chart { Chart, Edit }
-import ./palette { Floss, Palette, Rgb }
+import ./palette { Floss, Palette }
 import ./setup { Setup, Side }
+import ./shades { Rgb }
 import ./stitches { Kind, Point, Stitch, segments_between }
 import ./symbols { Symbol }
 

@@ -1,0 +1,123 @@
+// Draws the chart's grid on the terminal.
+import extra/tui { Color, Frame, Style }
+import ./chart { Chart }
+import ./editor { Editor }
+import ./shades { Rgb, hex }
+import ./stitches { Point }
+import ./symbols
+
+// How many columns and rows of the terminal a square takes.
+pub table Zoom | columns: Int | rows: Int {
+  normal       | 2            | 1
+  close        | 4            | 2
+}
+
+// `left` and `top` are the first column and row of squares that are shown.
+pub data Viewport { zoom: Zoom = :normal, left: Int = 0, top: Int = 0 }
+
+// The room for the rulers.
+const left_margin = 4
+const top_margin = 1
+
+const cloth = hex(0xf7f3e8)
+const highlight = Style { color: :rgb(0, 0, 0), background: :rgb(255, 214, 0), bold: true }
+
+pub fn terminal_color(color: Rgb) -> Color { :rgb(color.red, color.green, color.blue) }
+
+// The style for writing on this color.
+pub fn on(paper: Rgb) -> Style {
+  Style { color: terminal_color(paper.ink()), background: terminal_color(paper) }
+}
+
+// Draws the part of the chart around the cursor, scrolling as little as it can.
+pub fn draw(edit frame: Frame, editor: Editor, edit viewport: Viewport) {
+  // One column and one row are kept for the corners along the right and the bottom.
+  across = max((frame.columns - left_margin - 1) / viewport.zoom.columns, 1)
+  down = max((frame.rows - top_margin - 1) / viewport.zoom.rows, 1)
+  viewport.left = scrolled(viewport.left, across, editor.cursor.x, editor.setup().width)
+  viewport.top = scrolled(viewport.top, down, editor.cursor.y, editor.setup().height)
+  right = min(viewport.left + across, editor.setup().width)
+  bottom = min(viewport.top + down, editor.setup().height)
+
+  draw_rulers(edit frame, viewport, right, bottom)
+  for y in viewport.top..bottom {
+    for x in viewport.left..right {
+      draw_square(edit frame, editor.chart(), viewport, Point { x, y })
+    }
+  }
+
+  draw_cursor(edit frame, editor, viewport)
+}
+
+// Returns the first of `shown` squares along a side, so that the cursor isn't at the very edge.
+fn scrolled(first: Int, shown: Int, cursor: Int, side: Int) -> Int {
+  margin = min(2, (shown - 1) / 2)
+  first.clamp(cursor + margin + 1 - shown, cursor - margin).clamp(0, max(side - shown, 0))
+}
+
+// Returns the column and row of the terminal cell whose top left is this corner.
+fn Viewport.cell(self, x: Int, y: Int) -> (Int, Int) {
+  (left_margin + (x - @left) * @zoom.columns, top_margin + (y - @top) * @zoom.rows)
+}
+
+fn draw_rulers(edit frame: Frame, viewport: Viewport, right: Int, bottom: Int) {
+  muted = Style { dim: true }
+  for x in viewport.left..right {
+    if (x + 1) % 5 == 0 { frame.put(viewport.cell(x, 0).0, 0, "{x + 1}", muted) }
+  }
+
+  for y in viewport.top..bottom {
+    if (y + 1) % 5 == 0 {
+      frame.put(0, viewport.cell(0, y).1, "{y + 1}".pad_start(3), muted)
+    }
+  }
+}
+
+// Blocks of ten by ten bare squares are shaded in turn, to count by.
+fn square_color(shown: Chart, square: Point) -> Rgb {
+  stitch = shown.at(:square(square))
+    else return cloth.toward(cloth.ink(), (square.x / 10 + square.y / 10) % 2 * 7)
+
+  color = shown.setup.palette.floss(stitch.thread).color
+  if stitch.shape is :full(_) { color } else { color.toward(cloth, 50) }
+}
+
+// Returns the two characters that stand for a square.
+fn square_text(shown: Chart, square: Point) -> Text {
+  stitch = shown.at(:square(square)) else return "· "
+  slant = match stitch.shape {
+    :half(_, :rising) => "/"
+    :half(_, :falling) => "\\"
+    :full(_) | :back(_) => " "
+  }
+
+  "{symbols.glyph(stitch.thread)}{slant}"
+}
+
+// Where a square's two characters go: as far as they can be from its top and left edges.
+fn Viewport.text_cell(self, square: Point) -> (Int, Int) {
+  (column, row) = @cell(square.x + 1, square.y + 1)
+  (column - 2, row - 1)
+}
+
+fn draw_square(edit frame: Frame, shown: Chart, viewport: Viewport, square: Point) {
+  paper = square_color(shown, square)
+  var style = on(paper)
+  if shown.at(:square(square)) is none {
+    style.color = terminal_color(paper.toward(paper.ink(), 35))
+  }
+
+  (left, top) = viewport.cell(square.x, square.y)
+  for row in 0..viewport.zoom.rows {
+    frame.put(left, top + row, " ".repeat(viewport.zoom.columns), style)
+  }
+
+  (column, row) = viewport.text_cell(square)
+  frame.put(column, row, square_text(shown, square), style)
+}
+
+fn draw_cursor(edit frame: Frame, editor: Editor, viewport: Viewport) {
+  (column, row) = viewport.text_cell(editor.cursor)
+  frame.put(column, row, square_text(editor.chart(), editor.cursor), highlight)
+  frame.cursor = (column, row)
+}

@@ -1,0 +1,30 @@
+// Arithmetic on colors.
+
+pub data Rgb { red: u8, green: u8, blue: u8 }
+
+pub const black = Rgb { red: 0, green: 0, blue: 0 }
+pub const white = Rgb { red: 255, green: 255, blue: 255 }
+
+// Makes a color from a number such as 0xc72b3b.
+pub fn hex(value: u32) -> Rgb {
+  Rgb { red: u8.wrap(value >> 16), green: u8.wrap(value >> 8), blue: u8.wrap(value) }
+}
+
+// Moves this color so many percent of the way toward the other.
+pub fn Rgb.toward(self, other: Rgb, percent: Int) -> Rgb {
+  Rgb {
+    red: mix(@red, other.red, percent),
+    green: mix(@green, other.green, percent),
+    blue: mix(@blue, other.blue, percent),
+  }
+}
+
+fn mix(from: Int, to: Int, percent: Int) -> u8 { u8(from + (to - from) * percent / 100) }
+
+// Returns black or white, whichever can be read on this color.
+pub fn Rgb.ink(self) -> Rgb {
+  if 299 * Int(@red) + 587 * Int(@green) + 114 * Int(@blue) > 140_000 { black } else { white }
+}
+
+expect hex(0x0064c8).toward(white, 50) == Rgb { red: 127, green: 177, blue: 227 }
+expect hex(0xffe300).ink() == black and hex(0x13477d).ink() == white

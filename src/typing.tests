@@ -1,0 +1,32 @@
+// Runs the view with no terminal, for tests.
+import extra/term_ui as ui
+import extra/tui { Frame }
+import ./app { App }
+import ./chart { Chart }
+import ./view
+
+pub const up = "\x1b[A"
+pub const down = "\x1b[B"
+pub const right = "\x1b[C"
+pub const left = "\x1b[D"
+pub const far_right = "\x1b[1;2C"
+pub const delete = "\x1b[3~"
+pub const escape = "\x1b"
+
+pub data Sitting { state: App, session: ui.Session }
+
+pub fn Sitting.new(start: Chart, size: (Int, Int) = (80, 24)) -> Sitting {
+  Sitting { state: App(start), session: ui.Session.new(size) }
+}
+
+pub fn Sitting.frame(edit self) -> Frame {
+  @session.render((edit provider) => with ui.View = edit provider { view.show(edit @state) })
+}
+
+// Types the keys, and returns the text on the screen.
+pub fn Sitting.press(edit self, keys: Str) -> Text {
+  @session.send_keys(keys, uses_alt: false)
+  @frame().text()
+}
+
+pub fn Sitting.chart(self) -> read Chart { @state.editor.chart() }
