@@ -15,3 +15,6 @@
 7. I don't lose work: any change can be undone, and saving never overwrites a file that isn't the chart I opened.
 
 ## Other rules
+- A side of a chart has at most 999 squares, and a chart at most 72 threads, since that's how many symbols there are.
+- A square holds one full or half stitch, and a new one replaces it. Backstitch lies on top.
+- A line of backstitch is one stitch from each grid corner that it passes through to the next. Drawing over one replaces it.

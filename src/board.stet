@@ -1,5 +1,6 @@
 // Draws the chart's grid on the terminal.
 import extra/tui { Color, Frame, Style }
+import ./braille { Drawing }
 import ./chart { Chart }
 import ./editor { Editor }
 import ./shades { Rgb, hex }
@@ -20,6 +21,7 @@ const left_margin = 4
 const top_margin = 1
 
 const cloth = hex(0xf7f3e8)
+const pending_line = hex(0xff00c8)
 const highlight = Style { color: :rgb(0, 0, 0), background: :rgb(255, 214, 0), bold: true }
 
 pub fn terminal_color(color: Rgb) -> Color { :rgb(color.red, color.green, color.blue) }
@@ -46,6 +48,7 @@ pub fn draw(edit frame: Frame, editor: Editor, edit viewport: Viewport) {
     }
   }
 
+  draw_outline(edit frame, editor, viewport, Point { x: right, y: bottom })
   draw_cursor(edit frame, editor, viewport)
 }
 
@@ -58,6 +61,11 @@ fn scrolled(first: Int, shown: Int, cursor: Int, side: Int) -> Int {
 // Returns the column and row of the terminal cell whose top left is this corner.
 fn Viewport.cell(self, x: Int, y: Int) -> (Int, Int) {
   (left_margin + (x - @left) * @zoom.columns, top_margin + (y - @top) * @zoom.rows)
+}
+
+// Like `cell`, but counted from the first corner that's shown.
+fn Viewport.offset(self, corner: Point) -> (Int, Int) {
+  ((corner.x - @left) * @zoom.columns, (corner.y - @top) * @zoom.rows)
 }
 
 fn draw_rulers(edit frame: Frame, viewport: Viewport, right: Int, bottom: Int) {
@@ -96,8 +104,8 @@ fn square_text(shown: Chart, square: Point) -> Text {
 
 // Where a square's two characters go: as far as they can be from its top and left edges.
 fn Viewport.text_cell(self, square: Point) -> (Int, Int) {
-  (column, row) = @cell(square.x + 1, square.y + 1)
-  (column - 2, row - 1)
+  (column, row) = @cell(square.x, square.y)
+  (column + @zoom.columns - 2, row + @zoom.rows - 1)
 }
 
 fn draw_square(edit frame: Frame, shown: Chart, viewport: Viewport, square: Point) {
@@ -116,7 +124,47 @@ fn draw_square(edit frame: Frame, shown: Chart, viewport: Viewport, square: Poin
   frame.put(column, row, square_text(shown, square), style)
 }
 
+// Draws the backstitches as far as the corner `last`, and the line that's being drawn.
+fn draw_outline(edit frame: Frame, editor: Editor, viewport: Viewport, last: Point) {
+  shown = editor.chart()
+  (columns, rows) = viewport.offset(last)
+  var drawing = Drawing.new<Rgb>(columns + 1, rows + 1)
+  for _, stitch in shown.by_place {
+    :back(line) = stitch.shape else continue
+    color = shown.setup.palette.floss(stitch.thread).color
+    drawing.line(viewport.offset(line.from), viewport.offset(line.to), color)
+  }
+
+  if editor.anchor is some(anchor) {
+    drawing.line(viewport.offset(anchor), viewport.offset(editor.cursor), pending_line)
+  }
+
+  for (column, row), cell in drawing.cells {
+    square = Point {
+      x: viewport.left + column / viewport.zoom.columns,
+      y: viewport.top + row / viewport.zoom.rows,
+    }
+
+    // Up close, a line has room to break for a stitch's symbol.
+    position = (left_margin + column, top_margin + row)
+    is_on_symbol = position == viewport.text_cell(square) and shown.at(:square(square)) is not none
+    if viewport.zoom is :close and is_on_symbol { continue }
+
+    paper = square_color(shown, square)
+    ink = if cell.ink == paper { paper.ink() } else { cell.ink }
+    style = Style { color: terminal_color(ink), background: terminal_color(paper), bold: true }
+    frame.put(position.0, position.1, "{cell.char()}", style)
+  }
+}
+
 fn draw_cursor(edit frame: Frame, editor: Editor, viewport: Viewport) {
+  if editor.tool is :back {
+    corner = viewport.cell(editor.cursor.x, editor.cursor.y)
+    frame.put(corner.0, corner.1, "◤", highlight)
+    frame.cursor = corner
+    return
+  }
+
   (column, row) = viewport.text_cell(editor.cursor)
   frame.put(column, row, square_text(editor.chart(), editor.cursor), highlight)
   frame.cursor = (column, row)

@@ -5,6 +5,7 @@ import ./app { App }
 import ./board
 import ./editor { Editor }
 import ./palette { Thread }
+import ./stitches { Point }
 import ./symbols
 
 const sidebar_width = 27
@@ -13,7 +14,8 @@ const help_lines = [
   ("Arrows", "move, or with Shift move ten squares"),
   ("Space", "use the tool"),
   ("x  /  \\  e", "tools: full stitch, half stitches, eraser"),
-  ("Delete", "erase at the cursor"),
+  ("b", "backstitch: Space at each corner, Esc to end"),
+  ("Delete", "erase at the cursor, or along the backstitch"),
   ("d  f", "pen down to draw while moving, fill an area"),
   ("[  ]  1-9  i", "choose a thread, or take the one at the cursor"),
   ("u  r", "undo, redo"),
@@ -54,6 +56,7 @@ fn handle_key(edit state: App, event: Event) -> Bool {
     :char('/') => state.editor.choose_tool(:rising)
     :char('\\') => state.editor.choose_tool(:falling)
     :char('e') => state.editor.choose_tool(:eraser)
+    :char('b') => state.editor.choose_tool(:back)
     :char('d') => state.editor.toggle_pen()
     :char('f') => state.editor.fill()
     :char('[') => state.editor.select(state.editor.selected - 1)
@@ -81,7 +84,7 @@ fn sidebar(current: Editor) {
   ui.label("{setup.width} × {setup.height}, {count.with_noun("stitch", "stitches")}")
   ui.separator()
   ui.label(current.tool.title + if current.is_pen_down { ", pen down" } else { "" })
-  ui.label("Column {current.cursor.x + 1}, row {current.cursor.y + 1}")
+  ui.label(position_text(current))
   ui.separator()
   ui.with_size((_, rows) => {
     threads = setup.palette.threads
@@ -91,6 +94,12 @@ fn sidebar(current: Editor) {
       thread_line(threads[position], shortcut, is_selected: position == current.selected)
     }
   })
+}
+
+// Squares are numbered from 1, and the lines of the grid from 0.
+fn position_text(current: Editor) -> Text {
+  Point { x, y } = current.cursor
+  if current.tool is :back { "Corner {x} across, {y} down" } else { "Column {x + 1}, row {y + 1}" }
 }
 
 fn thread_line(thread: Thread, prefix: Str, is_selected: Bool) {
@@ -109,7 +118,7 @@ fn thread_line(thread: Thread, prefix: Str, is_selected: Bool) {
 
 fn status_line(state: App) {
   if not state.message.is_empty() { return ui.label(state.message, style: Style { bold: true }) }
-  ui.label("Space stitch  x / \\ e tools  u undo  ? help  q quit", style: Style { dim: true })
+  ui.label("Space stitch  x / \\ b e tools  u undo  ? help  q quit", style: Style { dim: true })
 }
 
 fn help(edit state: App) {

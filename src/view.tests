@@ -1,4 +1,4 @@
-import ./samples { blue, chart_of, full, red }
+import ./samples { back, blue, chart_of, full, red }
 import ./typing { Sitting, delete, down, escape, far_right, left, right }
 
 test "stitches are drawn with their threads' symbols" {
@@ -38,4 +38,24 @@ test "keys don't draw while the help is open" {
 test "a screen of any size can be drawn" (columns: u8, rows: u8, is_close: Bool) {
   var sitting = Sitting(chart_of(30, 30, []), (Int(columns), Int(rows)))
   _ = sitting.press(far_right + if is_close { "z" } else { "" })
+}
+
+test "backstitch is drawn from corner to corner, and along the chart's far edges" {
+  var sitting = Sitting(chart_of(2, 1, []))
+  screen = sitting.press("zb {right}{down} {right} {escape}")
+  expect sitting.chart().stitches() == [back((0, 0), (1, 1), red), back((1, 1), (2, 1), red)]
+  expect screen.contains("Corner 2 across, 1 down")
+  expect screen.lines()[1..4].map(line => line.char_list()[..13].map(char => "{char}").join(""))
+    == [
+      "    ⠑⢄       ",
+      "      ⠑⢄  ·  ",
+      "        ⠉⠉⠉⠉◤",
+    ]
+}
+
+test "the last corner of the largest chart can be reached and outlined" {
+  var sitting = Sitting(chart_of(999, 1, []))
+  expect sitting.press("b{far_right.repeat(100)} {down} {left}")
+    .contains("Corner 998 across, 1 down")
+  expect sitting.chart().stitches() == [back((999, 0), (999, 1), red)]
 }
