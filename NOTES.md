@@ -18,3 +18,4 @@
 - A side of a chart has at most 999 squares, and a chart at most 72 threads, since that's how many symbols there are.
 - A square holds one full or half stitch, and a new one replaces it. Backstitch lies on top.
 - A line of backstitch is one stitch from each grid corner that it passes through to the next. Drawing over one replaces it.
+- A thread keeps its symbol for as long as it's in the chart, even if its color is changed. It can be removed only when it has no stitches.

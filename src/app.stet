@@ -2,8 +2,9 @@
 import ./board { Viewport }
 import ./chart { Chart }
 import ./editor { Editor }
+import ./picker { Picker }
 
-pub type Screen = drawing | help
+pub type Screen = drawing | help | picking(Picker)
 
 pub data App {
   editor: Editor,

@@ -2,7 +2,7 @@
 // nothing about the screen.
 import ./chart { Chart, Edit }
 import ./history { History }
-import ./palette { Thread }
+import ./palette { Floss, Thread }
 import ./setup { Setup }
 import ./stitches { Kind, Place, Point, Shape, Stitch, segments_between }
 import ./symbols { Symbol }
@@ -117,6 +117,28 @@ pub fn Editor.set_up(edit self, changed: Setup) {
   if changed != @setup() { @history.apply(:set_up(changed)) }
   @lift()
   @settle()
+}
+
+// Adds a thread, and puts it in the needle.
+pub fn Editor.add_thread(edit self, floss: Floss) {
+  var changed = copy @setup()
+  symbol = changed.palette.add(floss)
+  @set_up(changed) catch _ { panic("a new thread disturbs no stitch") }
+  @selected = changed.palette.position(symbol)
+}
+
+// Changes the selected thread's floss, in all of its stitches.
+pub fn Editor.replace_thread(edit self, floss: Floss) {
+  var changed = copy @setup()
+  changed.palette.replace(@thread()?.symbol else return, floss)
+  @set_up(changed) catch _ { panic("a new floss disturbs no stitch") }
+}
+
+// Removes the selected thread, unless it has stitches.
+pub fn Editor.remove_thread(edit self) {
+  var changed = copy @setup()
+  changed.palette.remove(@thread()?.symbol else return)
+  @set_up(changed)
 }
 
 pub fn Editor.undo(edit self) -> Bool {

@@ -5,6 +5,7 @@ import ./app { App }
 import ./board
 import ./editor { Editor }
 import ./palette { Thread }
+import ./picker { Picker }
 import ./stitches { Point }
 import ./symbols
 
@@ -18,6 +19,7 @@ const help_lines = [
   ("Delete", "erase at the cursor, or along the backstitch"),
   ("d  f", "pen down to draw while moving, fill an area"),
   ("[  ]  1-9  i", "choose a thread, or take the one at the cursor"),
+  ("a  c  -", "add a thread, change its color, remove it"),
   ("u  r", "undo, redo"),
   ("z", "zoom"),
   ("q", "quit"),
@@ -31,9 +33,10 @@ pub fn show(edit state: App) {
   })
 
   status_line(state)
-  match state.screen {
+  match edit state.screen {
     :drawing => ui.intercept_keys(event => handle_key(edit state, event))
     :help => help(edit state)
+    :picking(choice) => if choice.show(edit state.editor) { state.screen = :drawing }
   }
 }
 
@@ -66,6 +69,11 @@ fn handle_key(edit state: App, event: Event) -> Bool {
       if position < state.editor.setup().palette.threads.size { state.editor.select(position) }
     }
     :char('i') => state.editor.pick_up_thread()
+    :char('a') => state.screen = :picking(Picker { purpose: :add })
+    :char('c') => if state.editor.thread() is not none {
+      state.screen = :picking(Picker { purpose: :replace })
+    }
+    :char('-') => state.editor.remove_thread() catch refusal { state.message = refusal.message }
     :char('u') => if not state.editor.undo() { state.message = "Nothing to undo." }
     :char('r') => if not state.editor.redo() { state.message = "Nothing to redo." }
     :char('z') => state.viewport.zoom = if state.viewport.zoom is :close { :normal } else { :close }
@@ -86,6 +94,7 @@ fn sidebar(current: Editor) {
   ui.label(current.tool.title + if current.is_pen_down { ", pen down" } else { "" })
   ui.label(position_text(current))
   ui.separator()
+  if current.thread() is none { ui.label("Press a to add a thread.") }
   ui.with_size((_, rows) => {
     threads = setup.palette.threads
     first = max(current.selected + 1 - rows, 0)
@@ -118,7 +127,9 @@ fn thread_line(thread: Thread, prefix: Str, is_selected: Bool) {
 
 fn status_line(state: App) {
   if not state.message.is_empty() { return ui.label(state.message, style: Style { bold: true }) }
-  ui.label("Space stitch  x / \\ b e tools  u undo  ? help  q quit", style: Style { dim: true })
+  ui.label("Space stitch  x / \\ b e tools  a add thread  ? help  q quit", style: Style {
+    dim: true,
+  })
 }
 
 fn help(edit state: App) {
