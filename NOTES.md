@@ -19,3 +19,4 @@
 - A square holds one full or half stitch, and a new one replaces it. Backstitch lies on top.
 - A line of backstitch is one stitch from each grid corner that it passes through to the next. Drawing over one replaces it.
 - A thread keeps its symbol for as long as it's in the chart, even if its color is changed. It can be removed only when it has no stitches.
+- A chart grows and shrinks at its right and bottom edges, and can't shrink past a stitch.

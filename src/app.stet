@@ -3,8 +3,9 @@ import ./board { Viewport }
 import ./chart { Chart }
 import ./editor { Editor }
 import ./picker { Picker }
+import ./setup_form { Form }
 
-pub type Screen = drawing | help | picking(Picker)
+pub type Screen = drawing | help | picking(Picker) | setting_up(Form)
 
 pub data App {
   editor: Editor,

@@ -20,7 +20,6 @@ pub data Viewport { zoom: Zoom = :normal, left: Int = 0, top: Int = 0 }
 const left_margin = 4
 const top_margin = 1
 
-const cloth = hex(0xf7f3e8)
 const pending_line = hex(0xff00c8)
 const highlight = Style { color: :rgb(0, 0, 0), background: :rgb(255, 214, 0), bold: true }
 
@@ -83,6 +82,7 @@ fn draw_rulers(edit frame: Frame, viewport: Viewport, right: Int, bottom: Int) {
 
 // Blocks of ten by ten bare squares are shaded in turn, to count by.
 fn square_color(shown: Chart, square: Point) -> Rgb {
+  cloth = shown.setup.fabric.color
   stitch = shown.at(:square(square))
     else return cloth.toward(cloth.ink(), (square.x / 10 + square.y / 10) % 2 * 7)
 

@@ -1,8 +1,7 @@
 // The flosses that can be chosen by name, and how to describe any other.
-import colors
 import unicode
 import ./palette { Floss }
-import ./shades { Rgb, hex }
+import ./shades { hex }
 
 // Common DMC stranded cottons, in families. The colors are only close to the real ones.
 const dmc: List<(Str, Str, u32)> = [
@@ -89,15 +88,11 @@ pub fn search(query: Str) -> List<Floss> {
 
 fn described(query: Str) -> Floss? {
   [code, name, color_text] = query.split(',').map(field => unicode.trim(field)) else return none
-  color = try colors.parse(color_text)
+  color = try shades.parse(color_text)
   if code.is_empty() or name.is_empty() { return none }
 
   // Codes are spelled one way, so that the palette can tell when it has one already.
-  Floss {
-    code: unicode.upper(code.words().list().join(" ")),
-    name,
-    color: Rgb { red: color.red(), green: color.green(), blue: color.blue() },
-  }
+  Floss { code: unicode.upper(code.words().list().join(" ")), name, color }
 }
 
 test "a floss is found by its number, or by words in any order" {

@@ -1,14 +1,30 @@
 // Everything about a chart but its stitches.
 import ./palette { Floss, Palette }
-import ./shades { hex }
+import ./shades { Rgb, hex }
 import ./stitches { max_side }
 
 pub type Side = Int where 1 <= it <= max_side
+
+pub type Count = Int where 1 <= it <= 99
+pub type Over = Int where 1 <= it <= 4
+
+// A skein of stranded cotton has six.
+pub type Strands = Int where 1 <= it <= 6
+
+// The fabric has `count` threads to the inch, and a square of the chart is `over` threads wide.
+pub data Fabric {
+  count: Count = 14,
+  over: Over = 1,
+  color: Rgb = Rgb { red: 247, green: 243, blue: 232 },
+  strands: Strands = 2,
+  back_strands: Strands = 1,
+}
 
 pub data Setup {
   title: Text = "Sampler",
   width: Side = 60,
   height: Side = 40,
+  fabric: Fabric = Fabric {},
   palette: Palette = Palette.new(),
 }
 

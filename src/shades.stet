@@ -1,4 +1,5 @@
 // Arithmetic on colors.
+import colors
 
 pub data Rgb { red: u8, green: u8, blue: u8 }
 
@@ -9,6 +10,14 @@ pub const white = Rgb { red: 255, green: 255, blue: 255 }
 pub fn hex(value: u32) -> Rgb {
   Rgb { red: u8.wrap(value >> 16), green: u8.wrap(value >> 8), blue: u8.wrap(value) }
 }
+
+// Reads a color as CSS writes it, such as "ivory" or "#c72b3b".
+pub fn parse(text: Str) -> Rgb? {
+  color = try colors.parse(text)
+  Rgb { red: color.red(), green: color.green(), blue: color.blue() }
+}
+
+pub fn Rgb.hex_text(self) -> Text { "#{@red.hex(2)}{@green.hex(2)}{@blue.hex(2)}" }
 
 // Moves this color so many percent of the way toward the other.
 pub fn Rgb.toward(self, other: Rgb, percent: Int) -> Rgb {

@@ -11,6 +11,7 @@ pub const right = "\x1b[C"
 pub const left = "\x1b[D"
 pub const far_right = "\x1b[1;2C"
 pub const delete = "\x1b[3~"
+pub const clear = "\x15"  // Ctrl-U
 pub const escape = "\x1b"
 
 pub data Sitting { state: App, session: ui.Session }

@@ -6,6 +6,7 @@ import ./board
 import ./editor { Editor }
 import ./palette { Thread }
 import ./picker { Picker }
+import ./setup_form { Form }
 import ./stitches { Point }
 import ./symbols
 
@@ -20,6 +21,7 @@ const help_lines = [
   ("d  f", "pen down to draw while moving, fill an area"),
   ("[  ]  1-9  i", "choose a thread, or take the one at the cursor"),
   ("a  c  -", "add a thread, change its color, remove it"),
+  ("s", "set up the chart and the fabric"),
   ("u  r", "undo, redo"),
   ("z", "zoom"),
   ("q", "quit"),
@@ -36,6 +38,7 @@ pub fn show(edit state: App) {
   match edit state.screen {
     :drawing => ui.intercept_keys(event => handle_key(edit state, event))
     :help => help(edit state)
+    :setting_up(form) => if form.show(edit state.editor) { state.screen = :drawing }
     :picking(choice) => if choice.show(edit state.editor) { state.screen = :drawing }
   }
 }
@@ -74,6 +77,7 @@ fn handle_key(edit state: App, event: Event) -> Bool {
       state.screen = :picking(Picker { purpose: :replace })
     }
     :char('-') => state.editor.remove_thread() catch refusal { state.message = refusal.message }
+    :char('s') => state.screen = :setting_up(Form(state.editor.setup()))
     :char('u') => if not state.editor.undo() { state.message = "Nothing to undo." }
     :char('r') => if not state.editor.redo() { state.message = "Nothing to redo." }
     :char('z') => state.viewport.zoom = if state.viewport.zoom is :close { :normal } else { :close }
