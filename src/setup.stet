@@ -20,11 +20,15 @@ pub data Fabric {
   back_strands: Strands = 1,
 }
 
+// How many squares she'll carry thread across the back of the fabric.
+pub type Carry = Int where 0 <= it <= 20
+
 pub data Setup {
   title: Text = "Sampler",
   width: Side = 60,
   height: Side = 40,
   fabric: Fabric = Fabric {},
+  carry: Carry = 3,
   palette: Palette = Palette.new(),
 }
 
