@@ -1,4 +1,5 @@
-// Finds the stitches that would need a thread start of their own.
+// Finds the stitches that would need a thread start of their own, and colors that would save it.
+import ./palette { Palette }
 import ./setup { Carry }
 import ./stitches { Point, Stitch, max_side }
 import ./symbols { Symbol }
@@ -51,6 +52,59 @@ pub fn find(all: [Stitch], carry: Carry) -> List<Size> {
   }
 
   found
+}
+
+// Returns the threads that could take over the stitch at this position, the most similar first.
+pub fn offers(all: [Stitch], at: Size, threads: Palette, carry: Carry) -> List<Symbol> {
+  require at < all.size
+  claim every thread in result {
+    thread != all[at].thread and has_neighbor(all, at, thread, carry)
+  }
+
+  claim every thread: Symbol {
+    if thread != all[at].thread and has_neighbor(all, at, thread, carry) { result.has(thread) }
+  }
+
+  var nearby = List<Symbol>()
+  for other in all {
+    if other.thread != all[at].thread and are_in_reach(all[at], other, carry) {
+      nearby.push_unique(other.thread)
+    }
+  }
+
+  color = threads.floss(all[at].thread).color
+  nearby.sorted_by(thread => color.difference(threads.floss(thread).color))
+}
+
+spec fn has_neighbor(all: [Stitch], at: Int, thread: Symbol, carry: Int) -> Bool {
+  any other in 0..all.size {
+    all[other].thread == thread and can_carry(all[at], all[other], carry)
+  }
+}
+
+// Taking an offer for a lone stitch saves its thread start, and doesn't cost one anywhere else.
+pub proof fn an_offer_helps(
+  before: [Stitch],
+  after: [Stitch],
+  at: Size,
+  thread: Symbol,
+  carry: Carry,
+) {
+  require at < before.size and is_lone(before, at, carry)
+  require thread != before[at].thread and has_neighbor(before, at, thread, carry)
+  require after.size == before.size and after[at] == Stitch { ..before[at], thread }
+  require every other in 0..before.size { other == at or after[other] == before[other] }
+  claim not is_lone(after, at, carry)
+  claim every other in 0..after.size {
+    if is_lone(after, other, carry) { is_lone(before, other, carry) }
+  }
+}
+
+fn are_in_reach(a: Stitch, b: Stitch, carry: Carry) -> Bool {
+  claim result == can_carry(a, b, carry)
+
+  (ours, theirs) = (holes(a), holes(b))
+  ours.any(p => theirs.any(q => is_in_reach(p, q, carry)))
 }
 
 // A backstitch's two holes are each given twice.

@@ -1,4 +1,4 @@
-import ./samples { Sketch, back, blue, chart_of, full, half, red }
+import ./samples { Sketch, back, blue, chart_of, full, half, pink, red }
 
 test "a carry crosses as many bare squares as it says, and no more" {
   expect find([full(0, 0, red), full(4, 0, red)], 3).is_empty()
@@ -24,6 +24,17 @@ test "a backstitch is company for a cross, and can be lone itself" {
 
 test "the edges of the largest chart are searched" {
   expect find([full(998, 998, red), back((999, 990), (999, 991), red), full(0, 0, red)], 20) == [2]
+}
+
+fn offers_for_first(all: [Stitch], carry: Carry) -> List<Symbol> {
+  offers(all, 0, chart_of(9, 9, []).setup.palette, carry)
+}
+
+test "the most similar neighbor is offered first, and only those in reach" {
+  all = [full(0, 0, red), full(1, 0, blue), full(0, 1, blue), full(3, 0, pink)]
+  expect offers_for_first(all, 2) == [pink, blue]
+  expect offers_for_first(all, 1) == [blue]
+  expect offers_for_first([full(0, 0, red), full(5, 5, pink)], 3).is_empty()
 }
 
 fn corners(stitch: Stitch) -> List<(Int, Int)> {

@@ -30,6 +30,13 @@ pub fn Rgb.toward(self, other: Rgb, percent: Int) -> Rgb {
 
 fn mix(from: Int, to: Int, percent: Int) -> u8 { u8(from + (to - from) * percent / 100) }
 
+// How unlike two colors look, as their distance in Oklab.
+pub fn Rgb.difference(self, other: Rgb) -> F64 {
+  (l1, a1, b1) = colors.rgb(@red, @green, @blue).to_oklab()
+  (l2, a2, b2) = colors.rgb(other.red, other.green, other.blue).to_oklab()
+  (l1 - l2).hypot(a1 - a2).hypot(b1 - b2)
+}
+
 // Returns black or white, whichever can be read on this color.
 pub fn Rgb.ink(self) -> Rgb {
   if 299 * Int(@red) + 587 * Int(@green) + 114 * Int(@blue) > 140_000 { black } else { white }
