@@ -20,3 +20,4 @@
 - A line of backstitch is one stitch from each grid corner that it passes through to the next. Drawing over one replaces it.
 - A thread keeps its symbol for as long as it's in the chart, even if its color is changed. It can be removed only when it has no stitches.
 - A chart grows and shrinks at its right and bottom edges, and can't shrink past a stitch.
+- The colors offered for a lone stitch are those of the stitches within the carry distance, the most similar first. The carry is 3 squares until she sets it, and at most 20.

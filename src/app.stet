@@ -3,9 +3,10 @@ import ./board { Viewport }
 import ./chart { Chart }
 import ./editor { Editor }
 import ./picker { Picker }
+import ./review { Review }
 import ./setup_form { Form }
 
-pub type Screen = drawing | help | picking(Picker) | setting_up(Form)
+pub type Screen = drawing | help | picking(Picker) | setting_up(Form) | reviewing(Review)
 
 pub data App {
   editor: Editor,
@@ -16,3 +17,14 @@ pub data App {
 }
 
 pub fn App.new(take start: Chart) -> App { App { editor: Editor(start) } }
+
+// Shows the lone stitches, or says that there are none.
+pub fn App.show_review(edit self, take found: Review?) {
+  if take found is some(some_left) {
+    @screen = :reviewing(some_left)
+  } else {
+    @screen = :drawing
+    @message =
+      "No lone stitches at a carry of {@editor.setup().carry.with_noun("square", "squares")}."
+  }
+}

@@ -4,7 +4,7 @@ import ./braille { Drawing }
 import ./chart { Chart }
 import ./editor { Editor }
 import ./shades { Rgb, hex }
-import ./stitches { Point }
+import ./stitches { Place, Point }
 import ./symbols
 
 // How many columns and rows of the terminal a square takes.
@@ -20,7 +20,7 @@ pub data Viewport { zoom: Zoom = :normal, left: Int = 0, top: Int = 0 }
 const left_margin = 4
 const top_margin = 1
 
-const pending_line = hex(0xff00c8)
+const attention = hex(0xff00c8)
 const highlight = Style { color: :rgb(0, 0, 0), background: :rgb(255, 214, 0), bold: true }
 
 pub fn terminal_color(color: Rgb) -> Color { :rgb(color.red, color.green, color.blue) }
@@ -30,8 +30,9 @@ pub fn on(paper: Rgb) -> Style {
   Style { color: terminal_color(paper.ink()), background: terminal_color(paper) }
 }
 
-// Draws the part of the chart around the cursor, scrolling as little as it can.
-pub fn draw(edit frame: Frame, editor: Editor, edit viewport: Viewport) {
+// Draws the part of the chart around the cursor, scrolling as little as it can. The stitches at
+// the `flagged` places stand out.
+pub fn draw(edit frame: Frame, editor: Editor, edit viewport: Viewport, flagged: Set<Place>) {
   // One column and one row are kept for the corners along the right and the bottom.
   across = max((frame.columns - left_margin - 1) / viewport.zoom.columns, 1)
   down = max((frame.rows - top_margin - 1) / viewport.zoom.rows, 1)
@@ -43,11 +44,12 @@ pub fn draw(edit frame: Frame, editor: Editor, edit viewport: Viewport) {
   draw_rulers(edit frame, viewport, right, bottom)
   for y in viewport.top..bottom {
     for x in viewport.left..right {
-      draw_square(edit frame, editor.chart(), viewport, Point { x, y })
+      square = Point { x, y }
+      draw_square(edit frame, editor.chart(), viewport, square, flagged.has(:square(square)))
     }
   }
 
-  draw_outline(edit frame, editor, viewport, Point { x: right, y: bottom })
+  draw_outline(edit frame, editor, viewport, Point { x: right, y: bottom }, flagged)
   draw_cursor(edit frame, editor, viewport)
 }
 
@@ -108,9 +110,15 @@ fn Viewport.text_cell(self, square: Point) -> (Int, Int) {
   (column + @zoom.columns - 2, row + @zoom.rows - 1)
 }
 
-fn draw_square(edit frame: Frame, shown: Chart, viewport: Viewport, square: Point) {
-  paper = square_color(shown, square)
-  var style = on(paper)
+fn draw_square(
+  edit frame: Frame,
+  shown: Chart,
+  viewport: Viewport,
+  square: Point,
+  is_flagged: Bool,
+) {
+  paper = if is_flagged { attention } else { square_color(shown, square) }
+  var style = Style { ..on(paper), underline: is_flagged }
   if shown.at(:square(square)) is none {
     style.color = terminal_color(paper.toward(paper.ink(), 35))
   }
@@ -125,18 +133,29 @@ fn draw_square(edit frame: Frame, shown: Chart, viewport: Viewport, square: Poin
 }
 
 // Draws the backstitches as far as the corner `last`, and the line that's being drawn.
-fn draw_outline(edit frame: Frame, editor: Editor, viewport: Viewport, last: Point) {
+fn draw_outline(
+  edit frame: Frame,
+  editor: Editor,
+  viewport: Viewport,
+  last: Point,
+  flagged: Set<Place>,
+) {
   shown = editor.chart()
   (columns, rows) = viewport.offset(last)
   var drawing = Drawing.new<Rgb>(columns + 1, rows + 1)
-  for _, stitch in shown.by_place {
+  for place, stitch in shown.by_place {
     :back(line) = stitch.shape else continue
-    color = shown.setup.palette.floss(stitch.thread).color
+    color = if flagged.has(place) {
+      attention
+    } else {
+      shown.setup.palette.floss(stitch.thread).color
+    }
+
     drawing.line(viewport.offset(line.from), viewport.offset(line.to), color)
   }
 
   if editor.anchor is some(anchor) {
-    drawing.line(viewport.offset(anchor), viewport.offset(editor.cursor), pending_line)
+    drawing.line(viewport.offset(anchor), viewport.offset(editor.cursor), attention)
   }
 
   for (column, row), cell in drawing.cells {

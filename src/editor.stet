@@ -76,6 +76,12 @@ pub fn Editor.move(edit self, across: Int, down: Int) {
   )
 }
 
+// Moves the cursor without drawing.
+pub fn Editor.jump_to(edit self, target: Point) {
+  @lift()
+  @cursor = @nearest_on_chart(target.x, target.y)
+}
+
 // Uses the tool at the cursor. A backstitch takes two presses, one for each end, and the line
 // carries on from there until the same corner is pressed twice.
 pub fn Editor.press(edit self) {

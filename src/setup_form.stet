@@ -2,7 +2,7 @@
 import extra/term_ui as ui
 import extra/tui { Style }
 import ./editor { Editor }
-import ./setup { Count, Over, Setup, Side, Strands }
+import ./setup { Carry, Count, Over, Setup, Side, Strands }
 import ./shades
 
 table Field | label: Str      | hint: Str {
@@ -14,6 +14,7 @@ table Field | label: Str      | hint: Str {
   cloth     | "Fabric color"  | "a name or #rrggbb"
   strands   | "Strands"       | "1 to 6, for full and half"
   outline   | "Back strands"  | "1 to 6, for backstitch"
+  carry     | "Carry"         | "0 to 20 squares"
 }
 
 fn Field.text(self, of: Setup) -> Text {
@@ -26,6 +27,7 @@ fn Field.text(self, of: Setup) -> Text {
     :cloth => of.fabric.color.hex_text()
     :strands => "{of.fabric.strands}"
     :outline => "{of.fabric.back_strands}"
+    :carry => "{of.carry}"
   }
 }
 
@@ -40,6 +42,7 @@ fn Field.set(self, take changed: Setup, text: Str) -> Setup? {
     :cloth => changed.fabric.color = try shades.parse(text)
     :strands => changed.fabric.strands = try Strands.of(try text.to_int())
     :outline => changed.fabric.back_strands = try Strands.of(try text.to_int())
+    :carry => changed.carry = try Carry.of(try text.to_int())
   }
 
   changed

@@ -58,6 +58,14 @@ pub fn Stitch.kind(self) -> Kind {
   }
 }
 
+// The square's top left corner, or the line's first end.
+pub fn Place.start(self) -> Point {
+  match self {
+    :square(square) => square
+    :line(line) => line.from
+  }
+}
+
 // Whether the place is on a chart of so many squares.
 pub fn Place.fits(self, width: Int, height: Int) -> Bool {
   match self {

@@ -1,16 +1,12 @@
 // The main screen, and what each key does on it.
 import extra/term_ui as ui
-import extra/tui { Event, Run, Style }
+import extra/tui { Event, Style }
 import ./app { App }
 import ./board
-import ./editor { Editor }
-import ./palette { Thread }
 import ./picker { Picker }
+import ./review
 import ./setup_form { Form }
-import ./stitches { Point }
-import ./symbols
-
-const sidebar_width = 27
+import ./sidebar
 
 const help_lines = [
   ("Arrows", "move, or with Shift move ten squares"),
@@ -22,6 +18,7 @@ const help_lines = [
   ("[  ]  1-9  i", "choose a thread, or take the one at the cursor"),
   ("a  c  -", "add a thread, change its color, remove it"),
   ("s", "set up the chart and the fabric"),
+  ("l", "go through the lone stitches"),
   ("u  r", "undo, redo"),
   ("z", "zoom"),
   ("q", "quit"),
@@ -30,13 +27,21 @@ const help_lines = [
 // This runs again after every key or timer, so change the state only inside a handler.
 pub fn show(edit state: App) {
   ui.row(height: :fill, gap: 1, () => {
-    ui.canvas((edit frame) => board.draw(edit frame, state.editor, edit state.viewport))
-    ui.column(width: :fixed(sidebar_width), () => sidebar(state.editor))
+    if state.screen is :reviewing(found) {
+      ui.canvas(
+        (edit frame) => board.draw(edit frame, state.editor, edit state.viewport, found.places())
+      )
+      ui.column(width: :fixed(sidebar.width), () => sidebar.while_reviewing(found, state.editor))
+    } else {
+      ui.canvas((edit frame) => board.draw(edit frame, state.editor, edit state.viewport, Set()))
+      ui.column(width: :fixed(sidebar.width), () => sidebar.while_drawing(state.editor))
+    }
   })
 
   status_line(state)
   match edit state.screen {
     :drawing => ui.intercept_keys(event => handle_key(edit state, event))
+    :reviewing(_) => ui.intercept_keys(event => handle_review_key(edit state, event))
     :help => help(edit state)
     :setting_up(form) => if form.show(edit state.editor) { state.screen = :drawing }
     :picking(choice) => if choice.show(edit state.editor) { state.screen = :drawing }
@@ -78,6 +83,10 @@ fn handle_key(edit state: App, event: Event) -> Bool {
     }
     :char('-') => state.editor.remove_thread() catch refusal { state.message = refusal.message }
     :char('s') => state.screen = :setting_up(Form(state.editor.setup()))
+    :char('l') => {
+      found = review.start(edit state.editor)
+      state.show_review(found)
+    }
     :char('u') => if not state.editor.undo() { state.message = "Nothing to undo." }
     :char('r') => if not state.editor.redo() { state.message = "Nothing to redo." }
     :char('z') => state.viewport.zoom = if state.viewport.zoom is :close { :normal } else { :close }
@@ -89,51 +98,38 @@ fn handle_key(edit state: App, event: Event) -> Bool {
   true
 }
 
-fn sidebar(current: Editor) {
-  setup = current.setup()
-  count = current.chart().by_place.size
-  ui.label(setup.title, style: Style { bold: true })
-  ui.label("{setup.width} × {setup.height}, {count.with_noun("stitch", "stitches")}")
-  ui.separator()
-  ui.label(current.tool.title + if current.is_pen_down { ", pen down" } else { "" })
-  ui.label(position_text(current))
-  ui.separator()
-  if current.thread() is none { ui.label("Press a to add a thread.") }
-  ui.with_size((_, rows) => {
-    threads = setup.palette.threads
-    first = max(current.selected + 1 - rows, 0)
-    for position in first..min(first + rows, threads.size) {
-      shortcut = if position < 9 { "{position + 1}" } else { " " }
-      thread_line(threads[position], shortcut, is_selected: position == current.selected)
+fn handle_review_key(edit state: App, event: Event) -> Bool {
+  :key(key, :plain) = event else return false
+  :reviewing(found) = edit state.screen else return false
+  match key {
+    :left => found.go_to(found.current - 1, edit state.editor)
+    :right | :char(' ') | :char('l') => found.go_to(found.current + 1, edit state.editor)
+    :up => found.choose(found.choice - 1)
+    :down => found.choose(found.choice + 1)
+    :enter => {
+      rest = found.accept(edit state.editor)
+      state.show_review(rest)
     }
-  })
-}
+    :delete | :backspace => {
+      rest = found.erase(edit state.editor)
+      state.show_review(rest)
+    }
+    :escape | :char('q') => state.screen = :drawing
+    else => return false
+  }
 
-// Squares are numbered from 1, and the lines of the grid from 0.
-fn position_text(current: Editor) -> Text {
-  Point { x, y } = current.cursor
-  if current.tool is :back { "Corner {x} across, {y} down" } else { "Column {x + 1}, row {y + 1}" }
-}
-
-fn thread_line(thread: Thread, prefix: Str, is_selected: Bool) {
-  ui.styled_text(
-    runs: [
-      Run { text: "{prefix} ", style: Style { dim: true } },
-      Run { text: " {symbols.glyph(thread.symbol)} ", style: board.on(thread.floss.color) },
-      Run {
-        text: " {thread.floss.code} {thread.floss.name}",
-        style: Style { reverse: is_selected },
-      },
-    ],
-    wraps: false,
-  )
+  true
 }
 
 fn status_line(state: App) {
   if not state.message.is_empty() { return ui.label(state.message, style: Style { bold: true }) }
-  ui.label("Space stitch  x / \\ b e tools  a add thread  ? help  q quit", style: Style {
-    dim: true,
-  })
+  hint = if state.screen is :reviewing(_) {
+    "Left, Right stitch  Up, Down color  Enter change  Delete erase  Esc done"
+  } else {
+    "Space stitch  x / \\ b e tools  a add thread  l lone  ? help  q quit"
+  }
+
+  ui.label(hint, style: Style { dim: true })
 }
 
 fn help(edit state: App) {

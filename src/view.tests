@@ -1,3 +1,4 @@
+import extra/tui { Run }
 import ./samples { back, blue, chart_of, full, red }
 import ./typing { Sitting, delete, down, escape, far_right, left, right }
 

@@ -1,0 +1,52 @@
+import ./samples { back, blue, chart_of, full, half, pink, red }
+import ./typing { Sitting, delete, down, escape, right }
+
+// A pink speck between red and blue, and a pink half stitch far from everything.
+fn speckled() -> Sitting {
+  Sitting(chart_of(20, 4, [
+    half(15, 3, pink),
+    full(0, 0, blue),
+    full(1, 0, blue),
+    full(2, 0, pink),
+    full(3, 0, red),
+    full(4, 0, red),
+  ]))
+}
+
+test "lone stitches come in reading order, and Enter takes the most similar neighbor" {
+  var sitting = speckled()
+  screen = sitting.press("l")
+  expect screen.contains("Lone stitch 1 of 2") and screen.contains("Column 3, row 1")
+  expect sitting.press("\r").contains("Lone stitch 1 of 1")
+  expect sitting.chart().at(full(2, 0, red).place()) == full(2, 0, red)
+
+  _ = sitting.press("{escape}u")
+  expect sitting.chart() == speckled().chart()
+}
+
+test "another neighbor can be chosen" {
+  var sitting = speckled()
+  _ = sitting.press("l{down}\r")
+  expect sitting.chart().at(full(2, 0, red).place()) == full(2, 0, blue)
+}
+
+test "a stitch with no neighbor can be kept or erased" {
+  var sitting = speckled()
+  expect sitting.press("l{right}\r").contains("No other stitch")
+  expect sitting.chart() == speckled().chart()
+  expect sitting.press("{delete}\r").contains("No lone stitches")
+  expect sitting.chart().stitches().size == 5
+}
+
+test "the carry distance that's set up is the one that's used" {
+  var sitting = speckled()
+  expect sitting.press("s{down.repeat(8)}\x1513\rl").contains("No lone stitches")
+}
+
+test "a lone backstitch on the chart's edge keeps its shape" {
+  var sitting =
+    Sitting(chart_of(2, 1, [full(0, 0, red), full(1, 0, red), back((2, 0), (2, 1), blue)]))
+  expect sitting.press("l").contains("From 2, 0 to 2, 1")
+  _ = sitting.press("\r")
+  expect sitting.chart().stitches().last() == back((2, 0), (2, 1), red)
+}
