@@ -21,3 +21,4 @@
 - A thread keeps its symbol for as long as it's in the chart, even if its color is changed. It can be removed only when it has no stitches.
 - A chart grows and shrinks at its right and bottom edges, and can't shrink past a stitch.
 - The colors offered for a lone stitch are those of the stitches within the carry distance, the most similar first. The carry is 3 squares until she sets it, and at most 20.
+- The thread estimate is the length of each stitch on the front and the back, times its strands, plus 50% for starts, ends and carries. A skein is 8 m of six strands. Fabric has a margin of 3 inches on each side. A thread with no stitches isn't in the key or the shopping list.

@@ -5,8 +5,15 @@ import ./editor { Editor }
 import ./picker { Picker }
 import ./review { Review }
 import ./setup_form { Form }
+import ./shopping { Item }
 
-pub type Screen = drawing | help | picking(Picker) | setting_up(Form) | reviewing(Review)
+pub type Screen =
+  | drawing
+  | help
+  | picking(Picker)
+  | setting_up(Form)
+  | reviewing(Review)
+  | totals(List<Item>)
 
 pub data App {
   editor: Editor,

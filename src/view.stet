@@ -6,7 +6,9 @@ import ./board
 import ./picker { Picker }
 import ./review
 import ./setup_form { Form }
+import ./shopping
 import ./sidebar
+import ./totals_view
 
 const help_lines = [
   ("Arrows", "move, or with Shift move ten squares"),
@@ -19,6 +21,7 @@ const help_lines = [
   ("a  c  -", "add a thread, change its color, remove it"),
   ("s", "set up the chart and the fabric"),
   ("l", "go through the lone stitches"),
+  ("t", "show the totals and the shopping list"),
   ("u  r", "undo, redo"),
   ("z", "zoom"),
   ("q", "quit"),
@@ -42,6 +45,7 @@ pub fn show(edit state: App) {
   match edit state.screen {
     :drawing => ui.intercept_keys(event => handle_key(edit state, event))
     :reviewing(_) => ui.intercept_keys(event => handle_review_key(edit state, event))
+    :totals(items) => if totals_view.show(items, state.editor.setup()) { state.screen = :drawing }
     :help => help(edit state)
     :setting_up(form) => if form.show(edit state.editor) { state.screen = :drawing }
     :picking(choice) => if choice.show(edit state.editor) { state.screen = :drawing }
@@ -87,6 +91,7 @@ fn handle_key(edit state: App, event: Event) -> Bool {
       found = review.start(edit state.editor)
       state.show_review(found)
     }
+    :char('t') => state.screen = :totals(shopping.list(state.editor.chart()))
     :char('u') => if not state.editor.undo() { state.message = "Nothing to undo." }
     :char('r') => if not state.editor.redo() { state.message = "Nothing to redo." }
     :char('z') => state.viewport.zoom = if state.viewport.zoom is :close { :normal } else { :close }
