@@ -15,12 +15,18 @@ pub type Screen =
   | reviewing(Review)
   | totals(List<Item>)
 
+// What the user has asked for that needs files.
+pub type Request = quit | quit_anyway
+
 pub data App {
   editor: Editor,
   viewport: Viewport = Viewport {},
   screen: Screen = :drawing,
   // The outcome of the last key, if there's anything to say.
   message: Text = "",
+  // Why the chart couldn't be saved, for as long as that's so.
+  warning: Text = "",
+  request: Request? = none,
 }
 
 pub fn App.new(take start: Chart) -> App { App { editor: Editor(start) } }

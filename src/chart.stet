@@ -1,4 +1,5 @@
 // A chart, and the changes that can be made to it. Each change returns the one that undoes it.
+import bytes { Bytes }
 import ./setup { Setup }
 import ./stitches { Place, Stitch }
 
@@ -7,6 +8,8 @@ pub type Chart { pub readonly setup: Setup, pub readonly by_place: Map<Place, St
   claim every place, stitch in @by_place { stitch.place() == place }
   // Each stitch is on the fabric, and its thread is in the key.
   claim every _, stitch in @by_place { allows(@setup, stitch) }
+
+pub Chart is Bytes { is_saved = true }
 
 pub type Edit = put(Stitch) | erase(Place)
 

@@ -1,44 +1,111 @@
-// stitch
+// stitch FILE
 //
-// Charts cross stitch on the terminal.
+// Charts cross stitch on the terminal. The chart is saved in FILE as it changes.
 import cli
 import io
 import screen_io { ScreenIo }
 import terminal
 import extra/term_ui as ui
 import ./app { App }
-import ./chart { Chart }
-import ./setup
+import ./chart_file { ChartFile, NotAChart }
 import ./view
 
-// Charts cross stitch.
-data Options is cli.Cli {}
+// Charts cross stitch. FILE is opened if it's there, and saved as you work. Press ? for the keys.
+data Options { file: cli.File }
+
+Options is cli.Cli { file as "FILE" }
 
 // How long the program has to finish after a signal such as SIGTERM.
 const time_to_stop = 5s
 
-// Takes over the terminal, runs the view until it ends, and then puts the terminal back.
-fn run_on_screen(edit app: App) -> ui.Ending {
+const save_interval = 2s
+
+type Failure { message: LogLine }
+
+// `saved_revision` is the revision of the chart that the file holds.
+type State { app: App, file: ChartFile, saved_revision: Int = 0 }
+
+fn State.is_saved(self) -> Bool { @saved_revision == @app.editor.history.revision }
+
+fn State.save(edit self, path: Path) {
+  if @is_saved() { return }
+  @file.save(path, @app.editor.chart())
+  @saved_revision = @app.editor.history.revision
+}
+
+// A failure stays on the screen until a save succeeds.
+fn State.save_or_warn(edit self, path: Path) {
+  @app.warning.clear()
+  @save(path) catch e {
+    @app.warning = if e.reason is :changed {
+      "Not saved: something else changed the file. Q quits and keeps a copy."
+    } else {
+      "Not saved (Q quits anyway): {e.unquoted()}"
+    }
+  }
+}
+
+// Does the work that needs files, which the view leaves to this module.
+fn State.serve(edit self, path: Path) {
+  if not @is_saved() and ui.every("save", save_interval) { @save_or_warn(path) }
+  match @app.request.take() else return {
+    :quit => {
+      @save_or_warn(path)
+      if @is_saved() { ui.quit() }
+    }
+    :quit_anyway => ui.quit()
+  }
+}
+
+fn load(path: Path) -> State {
+  (file, opened) = chart_file.open(path) catch e {
+    fail Failure {
+      message: match e {
+        io.Error(reason) => "can't read the chart: {reason}"
+        NotAChart(_) => "that file isn't a chart, or is damaged, so it was left alone"
+      },
+    }
+  }
+
+  State { app: App(opened), file }
+}
+
+// Saves what's left, however the program ended.
+fn finish(edit state: State, path: Path) {
+  state.save(path) catch e {
+    name = chart_file.rescue(state.app.editor.chart()) catch also {
+      fail Failure { message: "the latest changes are lost: {e}, and {also}" }
+    }
+
+    fail Failure { message: "can't save the chart, so it's in {name}: {e}" }
+  }
+}
+
+fn run(path: Path) -> ui.Ending {
+  var state = load(path)
   screen_options = ui.Options { uses_mouse: false, uses_alt: false }
   (ending, received) = terminal.full_screen(time_to_stop, screen => with ScreenIo = screen.io() {
-    ui.run(edit app, screen_options, (edit draft, edit provider) => with ui.View = edit provider {
-      view.show(edit draft)
+    ui.run(edit state, screen_options, (edit draft, edit provider) => with ui.View = edit provider {
+      view.show(edit draft.app)
+      draft.serve(path)
     })
-  })
+  }) catch e {
+    finish(edit state, path)
+    fail Failure { message: "can't use the terminal: {e}" }
+  }
 
   // If a signal stopped the program, it exits by that signal once main has returned.
   if received is some(signal) { Signals.exit_with_signal(signal) }
+  finish(edit state, path)
   ending
 }
 
 fn main() -> u8 {
-  _ = cli.read<Options>("stitch") catch e { return cli.report(e) }
-  var app = App(Chart(setup.starting()))
-  ending = run_on_screen(edit app) catch e {
-    return io.report(1, "stitch: can't use the terminal: {e}")
+  options = cli.read<Options>("stitch") catch e { return cli.report(e) }
+  ending = run(options.file.path()) catch failure {
+    return io.report(1, "stitch: {failure.message}")
   }
 
-  // Save the user's work however it ended, but act on what they chose only after a quit.
   match ending {
     :quit => 0
     :interrupted => 130  // as a shell reports Ctrl-C

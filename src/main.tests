@@ -1,38 +1,114 @@
-// These tests run the real main on a fake terminal. Time is simulated, so waiting takes no time.
-import sockets { FakeSignals }
-import system { FakeEnv, FakeLog, FakeStdin, FakeStdout }
-import unix { FakeTerminal }
-
-with Env = FakeEnv.new(),
-  Log = FakeLog.new(),
-  Signals = FakeSignals.new(),
-  Stdin = FakeStdin { input: [], stays_open: true },
-  Stdout, Console = FakeStdout.new(),
-  Terminal = FakeTerminal.new()
-
-test "q quits, and the terminal is put back" {
-  // If the q were lost, the program would rightly keep running.
-  run_as_written()
-  Stdin.after(1s, " ")
-  Stdin.after(2s, "q")
-  expect main() == 0 and Terminal.mode is :normal
-  expect Stdout.out.contains("Sampler")
+// These tests run the real main on a simulated machine.
+import tasks
+import extra/tui
+import server/scenarios {
+  HostProcess, becomes_true, main_host, read_file, read_file_bytes, start_command, write_file,
 }
 
-test "Ctrl-C isn't a success" {
-  run_as_written()
-  Stdin.after(1s, "\x03")
-  expect main() == 130
+fn screen(program: HostProcess) -> Text {
+  var pane = tui.Pane.new(80, 24, 0)
+  _ = pane.push(program.terminal_output().bytes)
+  pane.frame(0).text()
 }
 
-test "the terminal is put back after SIGTERM" {
-  run_as_written()  // If the signal were lost, the program would rightly keep running.
-  Signals.after(1s, :term)
-  _ = main()
-  expect Terminal.mode is :normal and Signals.exit_signal == :term
+// Types the keys, and waits for the screen to show the text.
+fn press(program: HostProcess, keys: Str, expected: Str) {
+  program.type_text(keys)
+  expect becomes_true(5s, () => screen(program).contains(expected))
 }
 
-test "it says so if there's no terminal" {
-  Terminal.attached = false
-  expect main() == 1 and Log.lines.any(line => line.contains("can't use the terminal"))
+fn start(arguments: Str, expected: Str) -> HostProcess {
+  program = start_command(arguments, has_terminal: true)
+  press(program, "", expected)
+  program
+}
+
+fn quit(program: HostProcess, key: Str) -> Int? {
+  program.type_text(key)
+  program.wait_for_exit(5s)
+}
+
+test "a chart is saved however the program is stopped, and opens again" with scenarios {
+  how = each("q", "\x03", "hangup")
+  scenarios.run(main, autostart: false, () => {
+    first = start("a.stitch", " 0 stitches")
+    press(first, "f", "2,400 stitches")
+    if how == "hangup" {
+      first.signal(:hup)
+      _ = first.wait_for_exit(5s)
+    } else {
+      expect quit(first, how) == if how == "q" { 0 } else { 130 }
+    }
+
+    expect quit(start("a.stitch", "2,400 stitches"), "q") == 0
+  })
+}
+
+test "a kill loses only the last two seconds" with scenarios {
+  scenarios.run(main, autostart: false, () => {
+    first = start("a.stitch", " 0 stitches")
+    press(first, "f", "2,400 stitches")
+    _ = tasks.sleep(2100ms)
+    first.signal(:kill)
+    expect quit(start("a.stitch", "2,400 stitches"), "q") == 0
+  })
+}
+
+test "a power cut during a save leaves the old chart or the new" with scenarios {
+  scenarios.run(main, autostart: false, () => {
+    expect quit(start("a.stitch", " 0 stitches"), " q") == 0
+    simulate(() => {
+      second = start_command("a.stitch", has_terminal: true)
+      second.type_text("\x1b[Cfq")
+      _ = second.wait_for_exit(30s)
+      second.signal(:kill)
+    })
+
+    third = start("a.stitch", "Sampler")
+    expect screen(third).contains(" 1 stitch") or screen(third).contains("2,400 stitches")
+    expect quit(third, "q") == 0
+  })
+}
+
+test "when two copies edit one file, neither one's work is lost" with scenarios {
+  scenarios.run(main, autostart: false, () => {
+    write_file("rescued-1.stitch", "an earlier rescue")
+    first = start("a.stitch", " 0 stitches")
+    second = start("a.stitch", " 0 stitches")
+    press(first, "f", "2,400 stitches")
+    press(second, " ", " 1 stitch")
+    expect quit(first, "q") == 0
+    press(second, "q", "something else changed the file")
+    expect quit(second, "Q") == 1
+
+    expect quit(start("a.stitch", "2,400 stitches"), "q") == 0
+    expect quit(start("rescued-2.stitch", " 1 stitch"), "q") == 0
+    expect read_file("rescued-1.stitch") == "an earlier rescue"
+  })
+}
+
+test "q doesn't quit while the disk is full, and the save is tried again" with scenarios {
+  scenarios.run(main, autostart: false, () => {
+    program = start("a.stitch", " 0 stitches")
+    main_host().edit_disk(disk => disk.free_bytes = 0)
+    press(program, " q", "Not saved")
+    main_host().edit_disk(disk => disk.free_bytes = 1 << 30)
+    press(program, "", "? help")
+    expect read_file_bytes("a.stitch") is not none and quit(program, "q") == 0
+  })
+}
+
+test "a file that isn't a chart is left alone" with scenarios {
+  scenarios.run(main, autostart: false, () => {
+    write_file("a.stitch", "eggs, milk")
+    expect quit(start("a.stitch", "isn't a chart"), "") == 1
+    expect read_file("a.stitch") == "eggs, milk"
+  })
+}
+
+test "it says so if there's no terminal" with scenarios {
+  scenarios.run(main, autostart: false, () => {
+    result = scenarios.run_command("a.stitch")
+    expect result.exit_code == 1 and result.stderr.contains("can't use the terminal")
+  })
 }

@@ -1,4 +1,5 @@
 // The threads of one chart, each with a symbol of its own.
+import bytes { Bytes }
 import ./shades { Rgb }
 import ./symbols { Symbol }
 
@@ -14,13 +15,17 @@ pub table Refusal | message: Str {
 
 pub type Palette { pub readonly threads: List<Thread> = [] }
   // No two threads share a symbol.
+  // allow(slow-guard): there are only 72 symbols, so a longer list soon fails this.
   claim every i in 0..@threads.size {
     every j in 0..i { @threads[i].symbol != @threads[j].symbol }
   }
   // No floss is listed twice, which would split its stitches between two symbols.
+  // allow(slow-guard): the claim above keeps the list short.
   claim every i in 0..@threads.size {
     every j in 0..i { @threads[i].floss.code != @threads[j].floss.code }
   }
+
+pub Palette is Bytes
 
 pub fn Palette.new() -> Palette { Palette {} }
 

@@ -1,4 +1,5 @@
 // The kinds of stitch, and where on the grid they lie.
+import bytes { Bytes }
 import ./symbols { Symbol }
 
 // The most squares along one side of a chart. That's nearly six feet of 14-count fabric.
@@ -12,6 +13,9 @@ pub data Point { x: Coordinate, y: Coordinate }
 // One backstitch. Its ends are in reading order, and it passes through no other corner. So a line
 // can be split into segments in only one way, and lines that overlap share theirs.
 pub type Segment { pub readonly from: Point, pub readonly to: Point }
+  where (from.y, from.x) < (to.y, to.x) and (to.x - from.x).abs().gcd((to.y - from.y).abs()) == 1
+
+pub Segment is Bytes
 
 // Splits the straight line between two corners into backstitches.
 pub fn segments_between(a: Point, b: Point) -> List<Segment> {

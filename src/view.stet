@@ -24,7 +24,7 @@ const help_lines = [
   ("t", "show the totals and the shopping list"),
   ("u  r", "undo, redo"),
   ("z", "zoom"),
-  ("q", "quit"),
+  ("q", "quit. The chart is saved as you work"),
 ]
 
 // This runs again after every key or timer, so change the state only inside a handler.
@@ -96,7 +96,8 @@ fn handle_key(edit state: App, event: Event) -> Bool {
     :char('r') => if not state.editor.redo() { state.message = "Nothing to redo." }
     :char('z') => state.viewport.zoom = if state.viewport.zoom is :close { :normal } else { :close }
     :char('?') => state.screen = :help
-    :char('q') => ui.quit()
+    :char('q') => state.request = :quit
+    :char('Q') => state.request = :quit_anyway
     else => return false
   }
 
@@ -128,6 +129,10 @@ fn handle_review_key(edit state: App, event: Event) -> Bool {
 
 fn status_line(state: App) {
   if not state.message.is_empty() { return ui.label(state.message, style: Style { bold: true }) }
+  if not state.warning.is_empty() {
+    return ui.label(state.warning, style: Style { color: :red, bold: true })
+  }
+
   hint = if state.screen is :reviewing(_) {
     "Left, Right stitch  Up, Down color  Enter change  Delete erase  Esc done"
   } else {

@@ -1,0 +1,53 @@
+// Keeps a chart in its file.
+import bytes
+import file_changes { Snapshot }
+import io
+import ./chart { Chart }
+import ./setup
+
+// Every chart's file begins with this.
+const signature = "stitch chart\n"
+
+pub data NotAChart {}
+
+// `contents` is what the file held when it was last read or written here.
+pub type ChartFile { contents: Frozen<Snapshot> }
+
+// Reads the chart, or starts a new one if the file is missing.
+pub fn open(path: Path) -> (ChartFile, Chart) {
+  contents = file_changes.snapshot(path)
+  opened = if contents.bytes is some(saved) {
+    decode(saved) else fail NotAChart {}
+  } else {
+    Chart(setup.starting())
+  }
+
+  (ChartFile { contents: Frozen.of(contents) }, opened)
+}
+
+// Fails with :changed, and leaves the file alone, if anything else has written to it meanwhile.
+pub fn ChartFile.save(edit self, path: Path, current: Chart) {
+  encoded = encode(current)
+  @contents.value.replace_if_unchanged(path, encoded)
+  @contents = Frozen.of(Snapshot { bytes: encoded })
+}
+
+// Saves a chart that couldn't go in its own file, under a new name in the working folder, and
+// returns that name.
+pub fn rescue(current: Chart) -> Text {
+  encoded = encode(current)
+  var number = 0
+  loop {
+    number += 1
+    io.save_new("./rescued-{number}.stitch", encoded) catch io.Error { reason: :exists, .. } {
+      continue
+    }
+
+    return "rescued-{number}.stitch"
+  }
+}
+
+fn encode(current: Chart) -> List<u8> { concat([signature, bytes.encode(current)]) }
+
+// Reading tests the claims of Chart and Palette, so a file that breaks one is refused.
+fn decode(saved: [u8]) -> Chart? { bytes.try_decode<Chart>(try saved.strip_prefix(signature)) }
