@@ -23,12 +23,30 @@ pub data Fabric {
 // How many squares she'll carry thread across the back of the fabric.
 pub type Carry = Int where 0 <= it <= 20
 
+// In points, of which there are 72 to the inch.
+pub table Paper | width: Int | height: Int {
+  a4            | 595        | 842
+  letter        | 612        | 792
+}
+
+// How many squares of its own a page has.
+pub table Scale | columns: Side | rows: Side {
+  normal        | 50            | 60
+  large         | 30            | 40
+}
+
+// How many columns and rows a page repeats from the pages before it.
+pub type Overlap = Int where 0 <= it <= 5
+
+pub data Printing { paper: Paper = :a4, scale: Scale = :normal, overlap: Overlap = 3 }
+
 pub data Setup {
   title: Text = "Sampler",
   width: Side = 60,
   height: Side = 40,
   fabric: Fabric = Fabric {},
   carry: Carry = 3,
+  printing: Printing = Printing {},
   palette: Palette = Palette.new(),
 }
 

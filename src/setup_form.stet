@@ -2,7 +2,7 @@
 import extra/term_ui as ui
 import extra/tui { Style }
 import ./editor { Editor }
-import ./setup { Carry, Count, Over, Setup, Side, Strands }
+import ./setup { Carry, Count, Over, Overlap, Paper, Scale, Setup, Side, Strands }
 import ./shades
 
 table Field | label: Str      | hint: Str {
@@ -15,6 +15,9 @@ table Field | label: Str      | hint: Str {
   strands   | "Strands"       | "1 to 6, for full and half"
   outline   | "Back strands"  | "1 to 6, for backstitch"
   carry     | "Carry"         | "0 to 20 squares"
+  paper     | "Paper"         | "a4 or letter"
+  scale     | "Print size"    | "normal or large"
+  overlap   | "Page overlap"  | "0 to 5 squares"
 }
 
 fn Field.text(self, of: Setup) -> Text {
@@ -28,6 +31,9 @@ fn Field.text(self, of: Setup) -> Text {
     :strands => "{of.fabric.strands}"
     :outline => "{of.fabric.back_strands}"
     :carry => "{of.carry}"
+    :paper => of.printing.paper.name
+    :scale => of.printing.scale.name
+    :overlap => "{of.printing.overlap}"
   }
 }
 
@@ -43,6 +49,9 @@ fn Field.set(self, take changed: Setup, text: Str) -> Setup? {
     :strands => changed.fabric.strands = try Strands.of(try text.to_int())
     :outline => changed.fabric.back_strands = try Strands.of(try text.to_int())
     :carry => changed.carry = try Carry.of(try text.to_int())
+    :paper => changed.printing.paper = try Paper.from_name(text.lower_ascii())
+    :scale => changed.printing.scale = try Scale.from_name(text.lower_ascii())
+    :overlap => changed.printing.overlap = try Overlap.of(try text.to_int())
   }
 
   changed
