@@ -25,3 +25,4 @@
 - The chart is saved every two seconds while it has changes, and at the end. If saving fails, or something else has changed the file, the screen says so and `q` doesn't quit. `Q`, Ctrl-C or a signal then puts the chart in a new file, rescued-N.stitch in the working folder, and the program fails with a message.
 - Undo goes back to when the file was opened.
 - A page has 50 by 60 squares of its own, or 30 by 40 in large print. It repeats the overlap from the pages to its left and above. A backstitch is counted on the page that has its middle.
+- The PDF has only Western European characters. Any other in a title or a thread's name prints as ?.

@@ -1,4 +1,4 @@
-// stitch FILE
+// stitch FILE [--pdf OUT]
 //
 // Charts cross stitch on the terminal. The chart is saved in FILE as it changes.
 import cli
@@ -7,13 +7,18 @@ import screen_io { ScreenIo }
 import terminal
 import extra/term_ui as ui
 import ./app { App }
+import ./chart { Chart }
 import ./chart_file { ChartFile, NotAChart }
+import ./printout
 import ./view
 
 // Charts cross stitch. FILE is opened if it's there, and saved as you work. Press ? for the keys.
-data Options { file: cli.File }
+data Options {
+  file: cli.File,
+  pdf: cli.File?,  // print to OUT, and not to FILE.pdf in the working folder
+}
 
-Options is cli.Cli { file as "FILE" }
+Options is cli.Cli { file as "FILE", pdf as "--pdf OUT" }
 
 // How long the program has to finish after a signal such as SIGTERM.
 const time_to_stop = 5s
@@ -45,10 +50,28 @@ fn State.save_or_warn(edit self, path: Path) {
   }
 }
 
+// Returns what to tell the user.
+fn print(current: Chart, path: Path, pdf_path: Path) -> Text {
+  made = printout.make(current)
+  {
+    if io.is_same_file(path, pdf_path) { return "Not printed: the PDF would replace the chart." }
+    io.save(pdf_path, made.pdf)
+  } catch e {
+    return "Not printed: {e.unquoted()}"
+  }
+
+  "Printed {made.page_count.with_noun("page", "pages")} to {pdf_path.display()}"
+}
+
 // Does the work that needs files, which the view leaves to this module.
-fn State.serve(edit self, path: Path) {
+fn State.serve(edit self, path: Path, pdf_path: Path) {
   if not @is_saved() and ui.every("save", save_interval) { @save_or_warn(path) }
   match @app.request.take() else return {
+    :print => {
+      // This comes first, since only a file that exists can be told apart from the PDF.
+      @save_or_warn(path)
+      @app.message = print(@app.editor.chart(), path, pdf_path)
+    }
     :quit => {
       @save_or_warn(path)
       if @is_saved() { ui.quit() }
@@ -81,13 +104,13 @@ fn finish(edit state: State, path: Path) {
   }
 }
 
-fn run(path: Path) -> ui.Ending {
+fn run(path: Path, pdf_path: Path) -> ui.Ending {
   var state = load(path)
   screen_options = ui.Options { uses_mouse: false, uses_alt: false }
   (ending, received) = terminal.full_screen(time_to_stop, screen => with ScreenIo = screen.io() {
     ui.run(edit state, screen_options, (edit draft, edit provider) => with ui.View = edit provider {
       view.show(edit draft.app)
-      draft.serve(path)
+      draft.serve(path, pdf_path)
     })
   }) catch e {
     finish(edit state, path)
@@ -102,7 +125,9 @@ fn run(path: Path) -> ui.Ending {
 
 fn main() -> u8 {
   options = cli.read<Options>("stitch") catch e { return cli.report(e) }
-  ending = run(options.file.path()) catch failure {
+  name = options.file.text().split('/').last() else panic("a split has at least one part")
+  pdf_path: Path = if options.pdf is some(out) { out.path() } else { "./{name}.pdf" }
+  ending = run(options.file.path(), pdf_path) catch failure {
     return io.report(1, "stitch: {failure.message}")
   }
 

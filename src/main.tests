@@ -112,3 +112,22 @@ test "it says so if there's no terminal" with scenarios {
     expect result.exit_code == 1 and result.stderr.contains("can't use the terminal")
   })
 }
+
+test "p prints to a PDF that's named after the chart, or where --pdf says" with scenarios {
+  (arguments, name) = each(("a.stitch", "a.stitch.pdf"), ("a.stitch --pdf out", "out"))
+  scenarios.run(main, autostart: false, () => {
+    program = start(arguments, " 0 stitches")
+    press(program, "fp", "Printed")
+    expect read_file(name) is some(printed) and printed.contains("(2,000 stitches on this page.)")
+    expect quit(program, "q") == 0
+  })
+}
+
+test "the PDF never replaces the chart, even one that isn't saved yet" with scenarios {
+  scenarios.run(main, autostart: false, () => {
+    program = start("a.stitch --pdf ./a.stitch", " 0 stitches")
+    press(program, "fp", "Not printed")
+    expect quit(program, "q") == 0
+    expect quit(start("a.stitch", "2,400 stitches"), "q") == 0
+  })
+}

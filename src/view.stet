@@ -22,6 +22,7 @@ const help_lines = [
   ("s", "set up the chart and the fabric"),
   ("l", "go through the lone stitches"),
   ("t", "show the totals and the shopping list"),
+  ("p", "print to a PDF file"),
   ("u  r", "undo, redo"),
   ("z", "zoom"),
   ("q", "quit. The chart is saved as you work"),
@@ -96,6 +97,7 @@ fn handle_key(edit state: App, event: Event) -> Bool {
     :char('r') => if not state.editor.redo() { state.message = "Nothing to redo." }
     :char('z') => state.viewport.zoom = if state.viewport.zoom is :close { :normal } else { :close }
     :char('?') => state.screen = :help
+    :char('p') => state.request = :print
     :char('q') => state.request = :quit
     :char('Q') => state.request = :quit_anyway
     else => return false
@@ -136,7 +138,7 @@ fn status_line(state: App) {
   hint = if state.screen is :reviewing(_) {
     "Left, Right stitch  Up, Down color  Enter change  Delete erase  Esc done"
   } else {
-    "Space stitch  x / \\ b e tools  a add thread  l lone  ? help  q quit"
+    "Space stitch  x / \\ b e tools  a thread  l lone  p print  ? help  q quit"
   }
 
   ui.label(hint, style: Style { dim: true })
