@@ -1,41 +1,24 @@
 // Lays out the document that's printed.
 import ./chart { Chart }
 import ./chart_page
+import ./lists
 import ./pages { Page }
-import ./pdf { Lettering, Sheet }
+import ./pdf { Sheet }
 import ./setup { Setup }
+import ./sheets { footer, headed }
+import ./shopping
 import ./stamps
 import ./stitches { Segment }
 import ./symbols { Symbol }
 
-const margin = 36.0
-
 pub data Printout { pdf: Text, page_count: Size }
 
 pub fn make(whole: Chart) -> Printout {
-  all = chart_sheets(whole, pages.split(whole))
+  (parts, items) = (pages.split(whole), shopping.list(whole))
+  all = lists.key(items, whole.setup)
+    + lists.shopping_list(items, whole.setup)
+    + chart_sheets(whole, parts)
   Printout { pdf: pdf.document(all, stamps.all()), page_count: all.size }
-}
-
-fn text_width(sheet: Sheet) -> F64 { F64(sheet.paper.width) - 2.0 * margin }
-
-fn headed(of: Setup, subtitle: Str) -> Sheet {
-  var sheet = Sheet(of.printing.paper)
-  sheet.text((margin, 48.0), of.title, Lettering {
-    size: 15.0,
-    is_bold: true,
-    room: text_width(sheet),
-  })
-
-  sheet.text((margin, 64.0), subtitle, Lettering { size: 10.0, room: text_width(sheet) })
-  sheet
-}
-
-fn footer(edit sheet: Sheet, lines: [Text]) {
-  for row, line in lines {
-    y = F64(sheet.paper.height) - 46.0 + 11.0 * F64(row)
-    sheet.text((margin, y), line, Lettering { size: 8.0, room: text_width(sheet) })
-  }
 }
 
 fn chart_sheets(whole: Chart, parts: [Page]) -> List<Sheet> {
