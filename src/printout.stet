@@ -1,6 +1,7 @@
 // Lays out the document that's printed.
 import ./chart { Chart }
 import ./chart_page
+import ./cover
 import ./lists
 import ./pages { Page }
 import ./pdf { Sheet }
@@ -15,7 +16,9 @@ pub data Printout { pdf: Text, page_count: Size }
 
 pub fn make(whole: Chart) -> Printout {
   (parts, items) = (pages.split(whole), shopping.list(whole))
-  all = lists.key(items, whole.setup)
+  front: List<Sheet> = [cover.draw(whole, parts)]
+  all = front
+    + lists.key(items, whole.setup)
     + lists.shopping_list(items, whole.setup)
     + chart_sheets(whole, parts)
   Printout { pdf: pdf.document(all, stamps.all()), page_count: all.size }
