@@ -42,6 +42,7 @@ pub fn draw(edit frame: Frame, editor: Editor, edit viewport: Viewport, flagged:
   bottom = min(viewport.top + down, editor.setup().height)
 
   draw_rulers(edit frame, viewport, right, bottom)
+  draw_selvage(edit frame, editor.chart(), viewport, Point { x: right, y: bottom })
   for y in viewport.top..bottom {
     for x in viewport.left..right {
       square = Point { x, y }
@@ -69,6 +70,11 @@ fn Viewport.offset(self, corner: Point) -> (Int, Int) {
   ((corner.x - @left) * @zoom.columns, (corner.y - @top) * @zoom.rows)
 }
 
+// The reverse of `offset`.
+fn Viewport.square_at(self, column: Int, row: Int) -> Point {
+  Point { x: @left + column / @zoom.columns, y: @top + row / @zoom.rows }
+}
+
 fn draw_rulers(edit frame: Frame, viewport: Viewport, right: Int, bottom: Int) {
   muted = Style { dim: true }
   for x in viewport.left..right {
@@ -79,6 +85,17 @@ fn draw_rulers(edit frame: Frame, viewport: Viewport, right: Int, bottom: Int) {
     if (y + 1) % 5 == 0 {
       frame.put(0, viewport.cell(0, y).1, "{y + 1}".pad_start(3), muted)
     }
+  }
+}
+
+// Fills the column and the row that hold the last corners, for backstitch there to be drawn on.
+fn draw_selvage(edit frame: Frame, shown: Chart, viewport: Viewport, last: Point) {
+  (columns, rows) = viewport.offset(last)
+  cells = List.filled_by(rows, row => (columns, row))
+    + List.filled_by(columns + 1, column => (column, rows))
+  for (column, row) in cells {
+    paper = square_color(shown, viewport.square_at(column, row))
+    frame.put(left_margin + column, top_margin + row, " ", on(paper))
   }
 }
 
@@ -159,10 +176,7 @@ fn draw_outline(
   }
 
   for (column, row), cell in drawing.cells {
-    square = Point {
-      x: viewport.left + column / viewport.zoom.columns,
-      y: viewport.top + row / viewport.zoom.rows,
-    }
+    square = viewport.square_at(column, row)
 
     // Up close, a line has room to break for a stitch's symbol.
     position = (left_margin + column, top_margin + row)

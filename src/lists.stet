@@ -86,18 +86,11 @@ fn key_row(edit sheet: Sheet, total: Total, y: F64) {
 
 pub fn shopping_list(items: [Item], of: Setup) -> List<Sheet> {
   (length_x, skeins_x) = (470.0, 558.0)
-  listed(
+  var all = listed(
     items,
     of,
     "Shopping list",
     (edit sheet) => {
-      size = shopping.size_text(of, shopping.margin_inches)
-      check_box(edit sheet, 76.0)
-      sheet.text(
-        (margin + 22.0, 88.0),
-        "Fabric: {shopping.fabric_text(of.fabric)}, at least {size}",
-        body,
-      )
       sheet.text((length_x, first_row - 14.0), "Length", figure)
       sheet.text((skeins_x, first_row - 14.0), "Skeins", figure)
       footer(edit sheet, [
@@ -119,6 +112,15 @@ pub fn shopping_list(items: [Item], of: Setup) -> List<Sheet> {
       )
     },
   )
+
+  size = shopping.size_text(of, shopping.margin_inches)
+  check_box(edit all[0], 76.0)
+  all[0].text(
+    (margin + 22.0, 88.0),
+    "Fabric: {shopping.fabric_text(of.fabric)}, at least {size}",
+    body,
+  )
+  all
 }
 
 fn check_box(edit sheet: Sheet, y: F64) {

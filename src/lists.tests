@@ -24,7 +24,7 @@ test "the shopping list has the fabric and the skeins" {
   made = chart_of(70, 28, List.filled_by(1960, at => full(at % 70, at / 70, blue)))
   text = words_on(shopping_list(shopping.list(made), made.setup))
   expect text.contains("Fabric: 14-count, at least 11.0 \\327 8.0 in")
-  expect text.ends_with("|BLUE|Blue|8.6 m|2|2 skeins in all")
+  expect text.contains("|BLUE|Blue|8.6 m|2|2 skeins in all|")
 }
 
 test "a long key runs over several sheets, with every thread once" {
@@ -38,4 +38,5 @@ test "a long key runs over several sheets, with every thread once" {
   expect all.size == if count <= 26 { 1 } else if count == 27 { 2 } else { 3 }
   for number in 0..count { expect words_on(all).count("|N{number}|") == 1 }
   expect words_on(all).count("{count} stitches in all") == 1
+  expect words_on(shopping_list(shopping.list(made), made.setup)).count("Fabric:") == 1
 }

@@ -118,7 +118,7 @@ test "p prints to a PDF that's named after the chart, or where --pdf says" with 
   scenarios.run(main, autostart: false, () => {
     program = start(arguments, " 0 stitches")
     press(program, "fp", "Printed")
-    expect read_file(name) is some(printed) and printed.contains("(2,000 stitches on this page.)")
+    expect read_file(name) is some(printed) and printed.contains("(2,400 stitches on this page.)")
     expect quit(program, "q") == 0
   })
 }

@@ -50,12 +50,12 @@ pub data Setup {
   palette: Palette = Palette.new(),
 }
 
-// The setup of a new chart, with a thread to start on.
+// The setup of a new chart, which fits on one page and has a thread to start on.
 pub fn starting() -> Setup {
   var threads = Palette.new()
   _ = threads.add(Floss { code: "DMC 321", name: "Red", color: hex(0xc72b3b) }) catch _ {
     panic("an empty palette has room")
   }
 
-  Setup { palette: threads }
+  Setup { width: 40, height: 60, palette: threads }
 }
