@@ -29,17 +29,19 @@ fn quit(program: HostProcess, key: Str) -> Int? {
 }
 
 test "a chart is saved however the program is stopped, and opens again" with scenarios {
-  how = each("q", "\x03", "hangup")
+  how = each("q", "\x03", "hangup", "terminate")
   scenarios.run(main, autostart: false, () => {
     first = start("a.stitch", " 0 stitches")
     press(first, "f", "2,400 stitches")
-    if how == "hangup" {
-      first.signal(:hup)
+    if how == "hangup" or how == "terminate" {
+      first.signal(if how == "hangup" { :hup } else { :term })
       _ = first.wait_for_exit(5s)
     } else {
       expect quit(first, how) == if how == "q" { 0 } else { 130 }
     }
 
+    // This leaves the alternate screen, and so puts the terminal back.
+    if how != "hangup" { expect first.terminal_output().contains("\x1b[?1049l") }
     expect quit(start("a.stitch", "2,400 stitches"), "q") == 0
   })
 }

@@ -1,6 +1,7 @@
 import extra/tui { Run }
+import ./printout
 import ./samples { back, blue, chart_of, full, red }
-import ./typing { Sitting, delete, down, escape, far_right, left, right }
+import ./typing { Sitting, delete, down, escape, far_right, left, right, up }
 
 test "stitches are drawn with their threads' symbols" {
   var sitting = Sitting(chart_of(4, 2, []))
@@ -69,4 +70,46 @@ test "t shows the totals and what to buy" {
     and screen.contains("BLUE Blue 0 1 2 0.1 m 1")
   expect screen.contains("Total 1,959 1 2 3") and not screen.contains("PINK")
   expect not sitting.press(escape).contains("Fabric to buy")
+}
+
+const some_keys: List<Str> = [
+  up,
+  down,
+  left,
+  right,
+  far_right,
+  delete,
+  escape,
+  " ",
+  " ",
+  "\r",
+  "\x7f",
+  "x",
+  "/",
+  "\\",
+  "e",
+  "b",
+  "d",
+  "f",
+  "]",
+  "1",
+  "3",
+  "i",
+  "a",
+  "c",
+  "-",
+  "s",
+  "l",
+  "t",
+  "u",
+  "r",
+  "z",
+  "?",
+]
+
+test "no keys crash the screen, and what they draw can be printed" (choices: List<u8>) {
+  var sitting = Sitting(chart_of(6, 4, [full(0, 0, red), full(1, 0, blue)]), (60, 16))
+  for choice in choices { _ = sitting.press(some_keys[choice % some_keys.size]) }
+  count = sitting.chart().by_place.size.with_noun("stitch", "stitches")
+  expect printout.make(sitting.chart()).pdf.contains("({count} in all)")
 }
