@@ -45,6 +45,11 @@ pub fn Palette.add(edit self, floss: Floss) -> Symbol {
 
   claim if fails { @threads == old @threads }
 
+  // It's refused only for a floss that's there already, or when every symbol is taken.
+  claim if fails {
+    @threads.any(thread => thread.floss.code == floss.code) or every symbol: Symbol { @has(symbol) }
+  }
+
   if @threads.any(thread => thread.floss.code == floss.code) { fail Refusal.already_there }
   for index in 0..symbols.count {
     symbol = Symbol(index)

@@ -29,6 +29,11 @@ pub data Item {
 
 // Lists the threads that have stitches, in the palette's order.
 pub fn list(planned: Chart) -> List<Item> {
+  // The key and the shopping list are made from this, and between them its items have each stitch.
+  claim result.sum(each => each.total.full + each.total.half + each.total.back)
+    == planned.by_place.size
+  claim every each in result { each.skeins * 48_000 >= each.strand_mm }
+
   totals.by_thread(planned)
     .filter(total => total.count() > 0)
     .map(total => item(total, planned.setup.fabric))
