@@ -41,7 +41,10 @@ pub fn find(all: [Stitch], carry: Carry) -> List<Size> {
   index = index_holes(all)
   var found = List<Size>()
   for at in 0..all.size {
+    // So far, no stitch has been wrongly called lone.
     invariant every done in found { done < all.size and is_lone(all, done, carry) }
+
+    // Nor has any been missed.
     invariant every done in 0..at {
       if is_lone(all, done, carry) { found.has(done) }
     }

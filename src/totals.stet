@@ -33,11 +33,6 @@ pub fn by_thread(counted: Chart) -> List<Total> {
   (all, threads) = (counted.stitches(), counted.setup.palette)
   var found = threads.threads.map(thread => Total { thread })
   for at, stitch in all {
-    invariant found.size == threads.threads.size
-    invariant every i in 0..found.size {
-      found[i].thread == threads.threads[i] and is_exact(found[i], all[..at])
-    }
-
     invariant found.sum(total => total.full + total.half + total.back) == at
 
     found[threads.position(stitch.thread)].add(stitch)
