@@ -1,11 +1,39 @@
 import bytes { Bytes }
 import ./palette { Thread }
-import ./samples { Sketch, chart_of, floss, full }
-import ./stitches { Place, Stitch }
+import ./samples { Sketch, back, blue, chart_of, floss, full, half, pink, red }
+import ./setup { Fabric, Printing, Setup }
+import ./shades
+import ./stitches { Place, Point, Stitch }
 
 test "a chart reads back as it was saved" (sketches: List<Sketch>) {
   made = chart_of(9, 9, sketches.map(sketch => sketch.stitch()))
   expect decode(encode(made)) == made
+}
+
+// The first release saved this file. Never write it again, since she has files like it.
+const roses: [u8] = embed "golden/roses.stitch"
+
+// It has each shape of stitch, a gap in its symbols, and no setting at its default.
+fn roses_as_drawn() -> Chart {
+  falling = Stitch { shape: :half(Point { x: 4, y: 2 }, :falling), thread: blue }
+  var made = chart_of(7, 5, [full(1, 0, red), half(2, 3, blue), falling, back((7, 1), (5, 4), red)])
+  var threads = copy made.setup.palette
+  threads.remove(pink)
+  _ = made.apply(:set_up(Setup {
+    title: "Roses d’été",
+    width: 7,
+    height: 5,
+    fabric: Fabric { count: 28, over: 2, color: shades.hex(0x102030), strands: 3, back_strands: 4 },
+    carry: 6,
+    printing: Printing { paper: :letter, scale: :large, overlap: 1 },
+    palette: threads,
+  }))
+
+  made
+}
+
+test "a chart that an earlier release saved opens as it was drawn" {
+  expect decode(roses) == roses_as_drawn()
 }
 
 test "a file that's cut short is refused" {

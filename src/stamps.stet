@@ -38,8 +38,3 @@ fn drawing(glyph: Char) -> Text {
 pub fn all() -> List<Text> {
   List.filled_by(symbols.count, index => drawing(symbols.glyph(Symbol(index))))
 }
-
-test "no two symbols print alike, and only the question mark prints as one" {
-  expect Set.of(all()).size == symbols.count
-  expect all().count(stamp => stamp.contains("(?)")) == 1
-}

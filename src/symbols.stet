@@ -19,3 +19,9 @@ pub type Symbol = u8 where it < count
 pub fn glyph(symbol: Symbol) -> Char { glyphs[symbol] }
 
 pub proof fn glyphs_differ(a: Symbol, b: Symbol) { claim a == b or glyph(a) != glyph(b) }
+
+// She may be stitching from pages that were printed long ago. New symbols can only go at the end.
+test "each symbol that a saved chart can have still stands for the same character" {
+  printed = "●+△■○★=◆×□♥◇▲☆▼▽◐◢ASHZEUKNTWCRLYMGJPBDFQV23456789#%&@?$<>abdefghkmnrty!*"
+  expect List.filled_by(72, number => glyph(Symbol(number))) == printed.char_list()
+}
