@@ -1,6 +1,6 @@
 import bytes { Bytes }
 import ./palette { Thread }
-import ./samples { Sketch, back, blue, chart_of, floss, full, half, pink, red }
+import ./samples { Sketch, back, blue, chart_of, falling, floss, full, half, pink, red }
 import ./setup { Fabric, Printing, Setup }
 import ./shades
 import ./stitches { Place, Point, Stitch }
@@ -15,8 +15,12 @@ const roses: [u8] = embed "golden/roses.stitch"
 
 // It has each shape of stitch, a gap in its symbols, and no setting at its default.
 fn roses_as_drawn() -> Chart {
-  falling = Stitch { shape: :half(Point { x: 4, y: 2 }, :falling), thread: blue }
-  var made = chart_of(7, 5, [full(1, 0, red), half(2, 3, blue), falling, back((7, 1), (5, 4), red)])
+  var made = chart_of(7, 5, [
+    full(1, 0, red),
+    half(2, 3, blue),
+    falling(4, 2, blue),
+    back((7, 1), (5, 4), red),
+  ])
   var threads = copy made.setup.palette
   threads.remove(pink)
   _ = made.apply(:set_up(Setup {

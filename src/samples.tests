@@ -26,12 +26,35 @@ pub fn chart_of(width: Side, height: Side, all: [Stitch]) -> Chart {
   made
 }
 
+// Returns a chart with so many threads, whose order in the palette isn't that of their symbols.
+// Thread n has the code Nn, a color of its own, and n + 1 crosses in row n.
+pub fn chart_with_threads(count: Int) -> Chart {
+  var threads = Palette.new()
+  for number in 0..count { _ = threads.add(floss("n{number}", u8(number), 100, 200)) }
+  if count > 0 {
+    first = copy threads.floss(0)
+    threads.remove(0)
+    _ = threads.add(first)
+  }
+
+  var made = Chart(Setup { width: 72, height: 72, palette: threads })
+  for y in 0..count {
+    _ = made.apply(:stitch(List.filled_by(y + 1, x => Edit.put(full(x, y, Symbol(y))))))
+  }
+
+  made
+}
+
 pub fn full(x: Int, y: Int, thread: Symbol) -> Stitch {
   Stitch { shape: :full(Point { x, y }), thread }
 }
 
 pub fn half(x: Int, y: Int, thread: Symbol) -> Stitch {
   Stitch { shape: :half(Point { x, y }, :rising), thread }
+}
+
+pub fn falling(x: Int, y: Int, thread: Symbol) -> Stitch {
+  Stitch { shape: :half(Point { x, y }, :falling), thread }
 }
 
 // Returns the first backstitch of the line between two corners.
