@@ -1,11 +1,11 @@
 import ./chart { Chart, Edit }
 import ./palette { Palette }
 import ./paper { Leaf, Stamp }
-import ./printout
 import ./samples { back, blue, chart_of, chart_with_threads, floss, full, half, pink, red }
 import ./setup { Fabric }
 import ./shades { white }
 import ./stamps
+import ./stitcher { printed }
 import ./stitches { Stitch }
 import ./symbols { Symbol }
 
@@ -49,8 +49,6 @@ test "a long key runs over several sheets, with every thread once" {
 
 // A row of a printed list, which is all that's level with a floss's code.
 data Row { leaf: Leaf, y: F64 }
-
-fn printed(whole: Chart) -> List<Leaf> { paper.leaves(printout.make(whole).pdf) }
 
 fn row_of(all: [Leaf], title: Str, code: Str) -> Row {
   for leaf in all {

@@ -35,10 +35,12 @@ pub data Leaf {
   labels: List<Label> = [],
 }
 
+pub fn Stroke.is_disc(self) -> Bool { @from == @to }
+
 pub fn Stroke.covers(self, at: Spot) -> Bool {
   (across, down) = (@to.0 - @from.0, @to.1 - @from.1)
   reach = (at.0 - @from.0) * across + (at.1 - @from.1) * down
-  part = if @from == @to { 0.0 } else { (reach / (across * across + down * down)).clamp(0.0, 1.0) }
+  part = if @is_disc() { 0.0 } else { (reach / (across * across + down * down)).clamp(0.0, 1.0) }
   distance(at, (@from.0 + part * across, @from.1 + part * down)) <= @thickness / 2.0
 }
 

@@ -67,13 +67,17 @@ type Small = Int where 0 <= it < 8
 type Color = Int where 0 <= it < 3
 
 // A generated stitch that fits on a chart of 9 by 9, where stitches often meet.
-pub data Sketch { x: Small, y: Small, other: Small, kind: Kind, color: Color }
+pub data Sketch { x: Small, y: Small, other_x: Small, other_y: Small, kind: Kind, color: Color }
 
-pub fn Sketch.stitch(self) -> Stitch {
-  thread = Symbol(@color)
+pub fn Sketch.stitch(self) -> Stitch { @stitch_from(0, 0) }
+
+// The same stitch, moved so many squares right and down.
+pub fn Sketch.stitch_from(self, left: Int, top: Int) -> Stitch {
+  (x, y, thread) = (left + @x, top + @y, Symbol(@color))
   match @kind {
-    :full => full(@x, @y, thread)
-    :half => half(@x, @y, thread)
-    :back => back((@x + 1, @y + 1), (@other, @y), thread)
+    :full => full(x, y, thread)
+    :half => if @other_x % 2 == 0 { half(x, y, thread) } else { falling(x, y, thread) }
+    :back if (@other_x, @other_y) == (@x + 1, @y + 1) => back((x, y), (x + 1, y + 1), thread)
+    :back => back((x + 1, y + 1), (left + @other_x, top + @other_y), thread)
   }
 }

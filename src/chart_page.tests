@@ -1,0 +1,122 @@
+// These tests print a whole PDF, and read its charts back with src/stitcher.
+import ./chart { Edit }
+import ./samples {
+  Sketch, back, blue, chart_of, chart_with_threads, falling, full, half, pink, red,
+}
+import ./setup { Paper, Printing, Scale }
+import ./stitcher { ChartLeaf, Worked, chart_leaves, squares_of }
+import ./stitches { Stitch }
+
+fn printed_as(take made: Chart, printing: Printing) -> Chart {
+  _ = made.apply(:set_up(Setup { ..made.setup, printing }))
+  made
+}
+
+fn worked(whole: Chart, stitch: Stitch) -> Worked {
+  Worked { shape: stitch.shape, code: whole.setup.palette.floss(stitch.thread).code }
+}
+
+// Returns spots along the line that are on this page's grid, and not right at its ends.
+fn spots_on(page: ChartLeaf, line: Segment) -> List<Spot> {
+  List
+    .filled_by(64, step => {
+      part = (F64(step) + 0.5) / 64.0
+      (
+        F64(line.from.x) + part * F64(line.to.x - line.from.x),
+        F64(line.from.y) + part * F64(line.to.y - line.from.y),
+      )
+    })
+    .filter(((x, y)) => {
+      F64(page.shown.left) <= x <= F64(page.shown.right)
+        and F64(page.shown.top) <= y <= F64(page.shown.bottom)
+    })
+    .map(((x, y)) => page.spot(x, y))
+}
+
+// Each page shows every stitch that's on its grid, in the right floss, and no stitch that isn't in
+// the chart.
+fn expect_on_paper(whole: Chart) {
+  all = whole.stitches()
+  for page in chart_leaves(whole) {
+    squares = all.filter(stitch => stitch.place() is :square(square) and page.shown.has(square))
+    seen = page.squares()
+    expect Set.of(seen) == Set.of(squares.map(stitch => worked(whole, stitch)))
+    expect seen.size == squares.size
+
+    cores = page.cores()
+    for core in cores {
+      expect all.any(stitch => worked(whole, stitch) == page.backstitch(core))
+    }
+
+    for stitch in all {
+      :back(line) = stitch.shape else continue
+      drawn = cores.filter(core => page.backstitch(core) == worked(whole, stitch))
+      expect spots_on(page, line).all(spot => drawn.any(core => core.ink.clip.has(spot)))
+    }
+  }
+}
+
+test "each shape of stitch reads back from the paper" {
+  expect_on_paper(chart_of(6, 4, [
+    full(0, 0, red),
+    half(1, 0, pink),
+    falling(5, 3, blue),
+    back((0, 1), (1, 2), red),
+    back((3, 1), (2, 2), blue),
+    back((1, 4), (4, 2), pink),
+    back((0, 0), (1, 0), blue),
+    back((0, 3), (0, 4), blue),
+    back((6, 0), (6, 1), red),
+    back((5, 4), (6, 4), red),
+  ]))
+}
+
+test "each of 72 threads reads back from the paper, through a key of three pages" {
+  expect_on_paper(chart_with_threads(72))
+}
+
+test "a line that crosses a page with neither end on it is printed there" {
+  lines: List<Stitch> = [
+    back((0, 2), (149, 179), blue),
+    back((149, 0), (1, 179), red),
+    back((70, 0), (71, 180), pink),
+  ]
+  expect_on_paper(chart_of(150, 180, lines))
+}
+
+// Returns a chart of four pages, with the sketches around the corner where they meet.
+fn at_the_seams(sketches: [Sketch], printing: Printing) -> Chart {
+  (x, y) = (printing.scale.columns - 5, printing.scale.rows - 5)
+  all = sketches.map(sketch => sketch.stitch_from(x, y))
+  printed_as(chart_of(x + 9, y + 9, all), printing)
+}
+
+type Sketches = List<Sketch> where it.size <= 20
+
+test "any stitches read back from the pages that meet at them" (
+  sketches: Sketches,
+  printing: Printing,
+) {
+  expect_on_paper(at_the_seams(sketches, printing))
+}
+
+test "the squares that a page repeats are shaded, and each square is white on just one page" {
+  (scale, columns, rows) = each((Scale.normal, 50, 60), (Scale.large, 30, 40))
+  overlap = each(0, 1, 5)
+  made = printed_as(chart_of(columns + 2, rows + 3, []), Printing { scale, overlap })
+  all = chart_leaves(made)
+  (x, y) = (columns - overlap, rows - overlap)
+  expect all.map(page => (page.shown.left, page.shown.top)) == [(0, 0), (x, 0), (0, y), (x, y)]
+
+  var white_squares = List<Point>()
+  for page in all {
+    shaded = Set.of(page.shaded())
+    own = squares_of(page.shown).filter(square => not shaded.has(square))
+    expect own == squares_of(page.named)
+    expect page.leaf.labels.any(label => label.text.contains("Shaded")) == not shaded.is_empty()
+    white_squares.append(own)
+  }
+
+  expect white_squares.sorted_by(square => (square.y, square.x))
+    == squares_of(Area { left: 0, top: 0, right: columns + 2, bottom: rows + 3 })
+}

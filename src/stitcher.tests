@@ -1,0 +1,195 @@
+// Reads a printout as she does: it counts the lines of the grid, and looks each symbol up in the
+// key. It knows nothing about the chart that was printed, or the code that laid it out.
+import ./chart { Chart }
+import ./pages { Area }
+import ./paper { Frame, Leaf, Spot, Stamp, Stroke, distance }
+import ./printout
+import ./shades { black, white }
+import ./stitches { Point, Shape, Slant, segments_between }
+
+pub fn printed(whole: Chart) -> List<Leaf> { paper.leaves(printout.make(whole).pdf) }
+
+// A stitch as the paper gives it, with the code of its floss.
+pub data Worked { shape: Shape, code: Text }
+
+// What the key says of one thread.
+data Entry { code: Text, drawing: Text, color: shades.Rgb }
+
+// Each row begins with a symbol, a swatch and a code.
+fn read_key(all: [Leaf]) -> List<Entry> {
+  all.filter(leaf => leaf.label("Key") is not none).flat_map(leaf => {
+    leaf.stamps.filter(stamp => stamp.center.0 < 60.0).map(stamp => Entry {
+      code: leaf.words_at(stamp.center.1).cut('|').0,
+      drawing: stamp.drawing,
+      color: leaf.ink_at((66.0, stamp.center.1)).color,
+    })
+  })
+}
+
+// One page of the symbol chart. `named` has the squares that its heading names, and `shown` those
+// that its grid has.
+pub data ChartLeaf { leaf: Leaf, key: List<Entry>, frame: Frame, named: Area, shown: Area }
+
+pub fn chart_leaves(whole: Chart) -> List<ChartLeaf> {
+  all = printed(whole)
+  key = read_key(all)
+  all.filter_map(leaf => {
+    [_, _, left, right, top, bottom] =
+      numbers_in(try leaf.label("Chart ")?.text) else panic("a heading has six numbers")
+
+    [frame] = leaf.boxes else panic("a chart's page has one frame")
+    lines = leaf.strokes.filter(stroke => stroke.is_grid_line())
+    columns = lines.filter(line => line.from.0 == line.to.0).map(line => line.from.0)
+    rows = lines.filter(line => line.from.1 == line.to.1).map(line => line.from.1)
+    ChartLeaf {
+      leaf,
+      key,
+      frame,
+      named: Area { left: left - 1, top: top - 1, right, bottom },
+      shown: Area { left: right - gaps(columns), top: bottom - gaps(rows), right, bottom },
+    }
+  })
+}
+
+fn gaps(lines: [F64]) -> Int { Set.of(lines.map(line => line.bits())).size - 1 }
+
+pub fn numbers_in(text: Str) -> List<Int> {
+  text.replace("–", " ")
+    .words()
+    .filter_map(word => word.trim_chars(punctuation).replace(",", "").to_int())
+}
+
+const punctuation = ascii_set(",.:")
+
+fn Stroke.is_grid_line(self) -> Bool { @thickness < 1.0 and (@from.0 == @to.0 or @from.1 == @to.1) }
+
+// The side of a square, in points.
+pub fn ChartLeaf.square(self) -> F64 {
+  (@frame.right - @frame.left) / F64(@shown.right - @shown.left)
+}
+
+// Where a place on the chart, measured in squares, is on the paper.
+pub fn ChartLeaf.spot(self, x: F64, y: F64) -> Spot {
+  (@frame.left + (x - F64(@shown.left)) * @square(), @frame.top + (y - F64(@shown.top)) * @square())
+}
+
+// The reverse of `spot`.
+fn ChartLeaf.place(self, at: Spot) -> (F64, F64) {
+  (
+    F64(@shown.left) + (at.0 - @frame.left) / @square(),
+    F64(@shown.top) + (at.1 - @frame.top) / @square(),
+  )
+}
+
+fn ChartLeaf.square_at(self, at: Spot) -> Point {
+  (x, y) = @place(at)
+  Point {
+    x: x.floor().to_int() else panic("no column"),
+    y: y.floor().to_int() else panic("no row"),
+  }
+}
+
+fn ChartLeaf.corner_at(self, at: Spot) -> Point {
+  corner = @square_at((at.0 + @square() / 2.0, at.1 + @square() / 2.0))
+  if distance(at, @spot(F64(corner.x), F64(corner.y))) > 0.5 { panic("a line misses its corner") }
+  corner
+}
+
+pub fn ChartLeaf.code_of(self, stamp: Stamp) -> Text {
+  if stamp.ink.color != black or not stamp.ink.clip.has(stamp.center) {
+    panic("a symbol is unseen")
+  }
+
+  [entry] = @key.filter(each => each.drawing == stamp.drawing)
+    else panic("a symbol isn't in the key exactly once")
+
+  entry.code
+}
+
+// Whether the stamp is in a white circle, which makes it a backstitch's.
+pub fn ChartLeaf.is_tag(self, stamp: Stamp) -> Bool {
+  @leaf.strokes.any(disc => {
+    disc.is_disc()
+      and disc.from == stamp.center
+      and disc.ink.color == white
+      and disc.ink.layer < stamp.ink.layer
+  })
+}
+
+// The full and half stitches. A symbol is a half stitch's if a thin diagonal shares its square.
+pub fn ChartLeaf.squares(self) -> List<Worked> {
+  var slants = Map<Point, Slant>()
+  for line in @leaf.strokes {
+    if line.is_grid_line() or line.thickness > 1.25 or not @frame.has(line.from) { continue }
+    if @square_at(line.from) != @square_at(line.to) { panic("a half stitch leaves its square") }
+    is_falling = (line.from.0 < line.to.0) == (line.from.1 < line.to.1)
+    if line.ink.color == black {
+      slants[@square_at(line.from)] = if is_falling { :falling } else { :rising }
+    }
+  }
+
+  found = @leaf.stamps.filter(stamp => not @is_tag(stamp)).map(stamp => {
+    if @leaf.fills.any(fill => fill.ink.layer > stamp.ink.layer) {
+      panic("a symbol is painted over")
+    }
+
+    square = @square_at(stamp.center)
+    reach = 0.38 * stamp.size
+    for side in [-reach, reach] {
+      edge = (stamp.center.0 + side, stamp.center.1 + side)
+      if @square_at(edge) != square { panic("a symbol leaves its square") }
+    }
+
+    shape: Shape = if slants.swap_remove(square) is some(slant) {
+      :half(square, slant)
+    } else {
+      :full(square)
+    }
+
+    if stamp.size < 0.45 * @square() { panic("a symbol is too small to read") }
+    Worked { shape, code: @code_of(stamp) }
+  })
+
+  if not slants.is_empty() { panic("a half stitch has no symbol") }
+  found
+}
+
+// The colored middle of each thick line, which is drawn over its black edge.
+pub fn ChartLeaf.cores(self) -> List<Stroke> {
+  thick = @leaf.strokes.filter(line => line.thickness > 1.25 and not line.is_disc())
+  thick.chunks(2).map(pair => {
+    [edge, core] = pair else panic("a line has no edge")
+    is_edged = (edge.from, edge.to, edge.ink.color) == (core.from, core.to, black)
+    if not is_edged or edge.thickness <= core.thickness { panic("a line has no edge") }
+    core
+  })
+}
+
+// The backstitch that a line stands for, going by its color.
+pub fn ChartLeaf.backstitch(self, core: Stroke) -> Worked {
+  [segment] = segments_between(@corner_at(core.from), @corner_at(core.to))
+    else panic("a line isn't one backstitch")
+
+  [entry] = @key.filter(each => each.color == core.ink.color)
+    else panic("a color isn't in the key exactly once")
+
+  Worked { shape: :back(segment), code: entry.code }
+}
+
+// The squares that are plainly darker than the paper, but light enough to read a symbol on.
+pub fn ChartLeaf.shaded(self) -> List<Point> {
+  unlined = Leaf { edges: @leaf.edges, fills: @leaf.fills }
+  squares_of(@shown).filter(square => {
+    color = unlined.ink_at(@spot(F64(square.x) + 0.5, F64(square.y) + 0.5)).color
+    is_shaded = [color.red, color.green, color.blue].all(level => 170 <= level <= 230)
+    if not is_shaded and color != white { panic("a square is neither shaded nor white") }
+    is_shaded
+  })
+}
+
+pub fn squares_of(area: Area) -> List<Point> {
+  wide = area.right - area.left
+  List.filled_by(wide * (area.bottom - area.top), at => {
+    Point { x: area.left + at % wide, y: area.top + at / wide }
+  })
+}
