@@ -130,11 +130,17 @@ fn draw_outline(edit sheet: Sheet, grid: Grid, of: Setup, outline: [(Segment, Sy
     }
 
     // Each connected line is tagged with its symbol, since the page may be printed without color.
+    // Lines that meet only beyond the page's edge don't look connected.
     var reached = Set<(Point, Symbol)>()
     for (line, thread) in lines {
       spot = tag_spot(grid, line) else continue
       is_joined = reached.has((line.from, thread)) or reached.has((line.to, thread))
-      reached.extend([(line.from, thread), (line.to, thread)])
+      for end in [line.from, line.to] {
+        if area.left <= end.x <= area.right and area.top <= end.y <= area.bottom {
+          reached.add((end, thread))
+        }
+      }
+
       if not is_joined { draw_tag(edit inside, spot, grid.square, thread) }
     }
   })

@@ -1,5 +1,5 @@
 // These tests print a whole PDF, and read its charts back with src/stitcher.
-import ./chart { Edit }
+import ./paper { Stroke, distance }
 import ./samples {
   Sketch, back, blue, chart_of, chart_with_threads, falling, full, half, pink, red,
 }
@@ -119,4 +119,58 @@ test "the squares that a page repeats are shaded, and each square is white on ju
 
   expect white_squares.sorted_by(square => (square.y, square.x))
     == squares_of(Area { left: 0, top: 0, right: columns + 2, bottom: rows + 3 })
+}
+
+// Whether she can tell a line's floss on a page that's printed without color: a tag with its symbol
+// is on it, or on a line of that floss that it's joined to on this page.
+fn is_tagged(page: ChartLeaf, core: Stroke) -> Bool {
+  code = page.backstitch(core).code
+  tags = page.leaf.stamps.filter(stamp => page.is_tag(stamp) and page.code_of(stamp) == code)
+  others = page.cores().filter(other => page.backstitch(other).code == code)
+  var joined: List<Stroke> = [core], next = 0
+  while joined.get(next) is some(line) {
+    if tags.any(tag => line.covers(tag.center)) { return true }
+    ends = [line.from, line.to].filter(end => line.ink.clip.has(end))
+    for other in others.filter(each => ends.has(each.from) or ends.has(each.to)) {
+      joined.push_unique(other)
+    }
+
+    next += 1
+  }
+
+  false
+}
+
+fn expect_tagged(whole: Chart) {
+  for page in chart_leaves(whole) {
+    for core in page.cores() {
+      :back(line) = page.backstitch(core).shape else panic("it's a backstitch")
+
+      // A line that only cuts across a corner of the page is tagged on the next.
+      spots = spots_on(page, line)
+      is_brief = spots.is_empty() or distance(spots[0], spots[spots.size - 1]) < page.square()
+      expect is_tagged(page, core) or (is_brief and spots.size < 64)
+    }
+
+    for tag in page.leaf.stamps.filter(stamp => page.is_tag(stamp)) {
+      expect page.cores().any(core => {
+        core.covers(tag.center) and page.backstitch(core).code == page.code_of(tag)
+      })
+    }
+  }
+}
+
+test "each line of backstitch is tagged with its own symbol" (
+  sketches: Sketches,
+  printing: Printing,
+) {
+  expect_tagged(at_the_seams(sketches, printing))
+}
+
+test "two lines that meet only on another page are each tagged" {
+  expect_tagged(chart_of(60, 20, [
+    back((10, 0), (59, 9), red),
+    back((10, 9), (59, 10), red),
+    back((59, 9), (10, 19), red),
+  ]))
 }
