@@ -6,6 +6,7 @@ import ./setup { Setup }
 import ./shades { Rgb, black, hex, white }
 import ./stitches { Point, Segment, Slant }
 import ./symbols { Symbol }
+import ./tags { Crowd, Position }
 
 // The room around the grid, for the heading, the rulers and the footer.
 const left = 52.0
@@ -46,15 +47,19 @@ pub fn draw(edit sheet: Sheet, whole: Chart, page: Page, outline: [(Segment, Sym
   draw_lines(edit sheet, grid, 10, black, 0.8)
   sheet.box(grid.corner(shown.left, shown.top), grid.corner(shown.right, shown.bottom), 0.8)
   draw_rulers(edit sheet, grid, whole.setup)
+  var crowd = Crowd()
   for y in shown.top..shown.bottom {
     for x in shown.left..shown.right {
       stitch = whole.at(:square(Point { x, y })) else continue
       slant: Slant? = if stitch.shape is :half(_, way) { way } else { none }
       draw_square(edit sheet, grid.corner(x, y), grid.square, stitch.thread, slant)
+      if slant.map(way => beside_slant(way)) is some((across, down)) {
+        crowd.add((F64(x) + across, F64(y) + down))
+      }
     }
   }
 
-  draw_outline(edit sheet, grid, whole.setup, outline)
+  draw_outline(edit sheet, grid, whole.setup, outline, crowd)
 }
 
 // Draws the lines of the grid whose numbers are multiples of `step`.
@@ -107,12 +112,24 @@ fn draw_rulers(edit sheet: Sheet, grid: Grid, of: Setup) {
 pub fn draw_square(edit sheet: Sheet, corner: Spot, size: F64, thread: Symbol, slant: Slant?) {
   (x, y) = corner
   way = slant else return sheet.stamp(thread, (x + size * 0.5, y + size * 0.5), size)
-  (low, high, beside) = if way is :rising { (0.25, 0.87, 0.33) } else { (0.75, 0.13, 0.67) }
+  (low, high) = if way is :rising { (0.25, 0.87) } else { (0.75, 0.13) }
+  (across, down) = beside_slant(way)
   sheet.line((x + size * low, y + size * 0.87), (x + size * high, y + size * 0.25), size * 0.06)
-  sheet.stamp(thread, (x + size * beside, y + size * 0.33), size * 0.6)
+  sheet.stamp(thread, (x + size * across, y + size * down), size * 0.6)
 }
 
-fn draw_outline(edit sheet: Sheet, grid: Grid, of: Setup, outline: [(Segment, Symbol)]) {
+// Where in its square a half stitch's symbol goes.
+fn beside_slant(way: Slant) -> Position {
+  (if way is :rising { 0.33 } else { 0.67 }, 0.33)
+}
+
+fn draw_outline(
+  edit sheet: Sheet,
+  grid: Grid,
+  of: Setup,
+  outline: [(Segment, Symbol)],
+  take crowd: Crowd,
+) {
   area = grid.area
   lines = outline.filter(((line, _)) => {
     max(line.from.x, line.to.x) >= area.left
@@ -120,6 +137,8 @@ fn draw_outline(edit sheet: Sheet, grid: Grid, of: Setup, outline: [(Segment, Sy
       and line.to.y >= area.top
       and line.from.y <= area.bottom
   })
+
+  tagged = tags.place(lines, area, crowd)
 
   // A line that leaves the page shows a little way past its edge.
   (from, to) = (grid.corner(area.left, area.top), grid.corner(area.right, area.bottom))
@@ -129,41 +148,12 @@ fn draw_outline(edit sheet: Sheet, grid: Grid, of: Setup, outline: [(Segment, Sy
       draw_backstitch(edit inside, ends.0, ends.1, grid.square, of.palette.floss(thread).color)
     }
 
-    // Each connected line is tagged with its symbol, since the page may be printed without color.
-    // Lines that meet only beyond the page's edge don't look connected.
-    var reached = Set<(Point, Symbol)>()
-    for (line, thread) in lines {
-      spot = tag_spot(grid, line) else continue
-      is_joined = reached.has((line.from, thread)) or reached.has((line.to, thread))
-      for end in [line.from, line.to] {
-        if area.left <= end.x <= area.right and area.top <= end.y <= area.bottom {
-          reached.add((end, thread))
-        }
-      }
-
-      if not is_joined { draw_tag(edit inside, spot, grid.square, thread) }
+    origin = grid.corner(0, 0)
+    for ((x, y), thread) in tagged {
+      center = (origin.0 + x * grid.square, origin.1 + y * grid.square)
+      draw_tag(edit inside, center, grid.square, thread)
     }
   })
-}
-
-// Returns a spot on the line that's on the page, near a corner if it can be, where it hides little.
-fn tag_spot(grid: Grid, line: Segment) -> Spot? {
-  area = grid.area
-  (across, down) = (line.to.x - line.from.x, line.to.y - line.from.y)
-  steps = 4 * max(across.abs(), down)
-  for step in 1..steps {
-    (x, y) = (line.from.x * steps + across * step, line.from.y * steps + down * step)
-    if area.left * steps <= x <= area.right * steps
-        and area.top * steps <= y <= area.bottom * steps {
-      origin = grid.corner(0, 0)
-      return (
-        origin.0 + F64(x) / F64(steps) * grid.square,
-        origin.1 + F64(y) / F64(steps) * grid.square,
-      )
-    }
-  }
-
-  none
 }
 
 // The line has a black edge, so that a pale thread shows too.

@@ -1,5 +1,5 @@
 // These tests print a whole PDF, and read its charts back with src/stitcher.
-import ./paper { Stroke, distance }
+import ./paper { Stamp, Stroke, distance }
 import ./samples {
   Sketch, back, blue, chart_of, chart_with_threads, falling, full, half, pink, red,
 }
@@ -173,4 +173,21 @@ test "two lines that meet only on another page are each tagged" {
     back((10, 9), (59, 10), red),
     back((59, 9), (10, 19), red),
   ]))
+}
+
+// Returns the symbols that have a later white circle over their middle.
+fn hidden_symbols(whole: Chart) -> List<Stamp> {
+  leaf = chart_leaves(whole)[0].leaf
+  leaf.stamps.filter(stamp => leaf.strokes.any(disc => {
+    disc.is_disc() and disc.ink.layer > stamp.ink.layer and disc.covers(stamp.center)
+  }))
+}
+
+test "no tag hides a symbol where two outlines and a stitch share a square" {
+  corners = [(1, 1), (2, 1), (1, 2), (2, 2)]
+  (a, b, c, d) = (each(0..4), each(0..4), each(0..4), each(0..4))
+  if a >= b or c >= d or (a, b) == (c, d) { return }
+  under = each(full(1, 1, pink), half(1, 1, pink), falling(1, 1, pink))
+  lines: List<Stitch> = [back(corners[a], corners[b], red), back(corners[c], corners[d], blue)]
+  expect hidden_symbols(chart_of(3, 3, lines + [under])).is_empty()
 }
