@@ -26,6 +26,26 @@ fn Grid.corner(self, x: Int, y: Int) -> Spot {
   (left + F64(x - @area.left) * @square, top + F64(y - @area.top) * @square)
 }
 
+fn Grid.new(area: Area, of: Setup) -> Grid {
+  proved require pages.is_page_sized(area, of)
+  claim result.area == area
+
+  // Every corner of the grid is on the paper, half an inch from its sides, and clear of the heading
+  // and the footer.
+  claim every x in area.left..=area.right {
+    36.0 <= result.corner(x, area.top).0 <= F64(of.printing.paper.width) - 35.99
+  }
+
+  claim every y in area.top..=area.bottom {
+    90.0 <= result.corner(area.left, y).1 <= F64(of.printing.paper.height) - 60.0
+  }
+
+  // A square is at least an eighth of an inch wide.
+  claim result.square >= 9.0
+
+  Grid { area, square: square_size(of) }
+}
+
 // Squares are the same size on every page, so that the pages can be taped together.
 fn square_size(of: Setup) -> F64 {
   (paper, scale, overlap) = (of.printing.paper, of.printing.scale, of.printing.overlap)
@@ -36,7 +56,9 @@ fn square_size(of: Setup) -> F64 {
 
 // `outline` has all of the chart's backstitches, in reading order.
 pub fn draw(edit sheet: Sheet, whole: Chart, page: Page, outline: [(Segment, Symbol)]) {
-  grid = Grid { area: page.shown, square: square_size(whole.setup) }
+  proved require pages.is_page_sized(page.shown, whole.setup)
+
+  grid = Grid(page.shown, whole.setup)
   (shown, own) = (page.shown, page.own)
   sheet.color(overlap_shade)
   sheet.fill_box(grid.corner(shown.left, shown.top), grid.corner(shown.right, shown.bottom))

@@ -31,6 +31,7 @@ pub fn split(whole: Chart) -> List<Page> {
   }
 
   claim every page in result { is_well_framed(page, whole.setup) }
+  claim every page in result { is_page_sized(page.shown, whole.setup) }
 
   // A page counts its own stitches, and so the pages count each stitch exactly once.
   claim every page in result {
@@ -70,6 +71,14 @@ spec fn is_well_framed(page: Page, of: Setup) -> Bool {
     and page.shown.bottom == page.own.bottom
     and page.shown.left == if page.own.left == 0 { 0 } else { page.own.left - of.printing.overlap }
     and page.shown.top == if page.own.top == 0 { 0 } else { page.own.top - of.printing.overlap }
+}
+
+// The area is part of the chart, and no larger than a page's own squares and the overlap.
+pub spec fn is_page_sized(area: Area, of: Setup) -> Bool {
+  0 <= area.left < area.right <= of.width
+    and 0 <= area.top < area.bottom <= of.height
+    and area.right - area.left <= of.printing.scale.columns + of.printing.overlap
+    and area.bottom - area.top <= of.printing.scale.rows + of.printing.overlap
 }
 
 // The square that decides which page counts a stitch. For a backstitch, that's the square at its

@@ -25,6 +25,8 @@ pub fn make(whole: Chart) -> Printout {
 }
 
 fn chart_sheets(whole: Chart, parts: [Page]) -> List<Sheet> {
+  proved require every page in parts { pages.is_page_sized(page.shown, whole.setup) }
+
   outline: List<(Segment, Symbol)> = whole.by_place
     .filter_map((_, stitch) => {
       if stitch.shape is :back(line) { (line, stitch.thread) } else { none }
