@@ -1,16 +1,11 @@
 // These tests print a whole PDF, and read its charts back with src/stitcher.
 import ./paper { Stamp, Stroke, distance }
 import ./samples {
-  Sketch, back, blue, chart_of, chart_with_threads, falling, full, half, pink, red,
+  Sketch, back, blue, chart_of, chart_with_threads, falling, full, half, pink, printed_as, red,
 }
-import ./setup { Paper, Printing, Scale }
+import ./setup { Printing, Scale }
 import ./stitcher { ChartLeaf, Worked, chart_leaves, squares_of }
 import ./stitches { Stitch }
-
-fn printed_as(take made: Chart, printing: Printing) -> Chart {
-  _ = made.apply(:set_up(Setup { ..made.setup, printing }))
-  made
-}
 
 fn worked(whole: Chart, stitch: Stitch) -> Worked {
   Worked { shape: stitch.shape, code: whole.setup.palette.floss(stitch.thread).code }
@@ -190,4 +185,37 @@ test "no tag hides a symbol where two outlines and a stitch share a square" {
   under = each(full(1, 1, pink), half(1, 1, pink), falling(1, 1, pink))
   lines: List<Stitch> = [back(corners[a], corners[b], red), back(corners[c], corners[d], blue)]
   expect hidden_symbols(chart_of(3, 3, lines + [under])).is_empty()
+}
+
+test "every tenth line is bold and has its number, and the lines are evenly spaced" {
+  printing = Printing { scale: each(Scale.all), overlap: each(0, 3) }
+  for page in chart_leaves(printed_as(chart_of(73, 85, []), printing)) {
+    area = page.shown
+    var across = List<Text>(), down = List<Text>()
+    for x in area.left..=area.right {
+      (start, end) = (page.spot(F64(x), F64(area.top)), page.spot(F64(x), F64(area.bottom)))
+      expect page.line_weight(start, end) == if x % 10 == 0 { :bold } else { :thin }
+      if x % 10 == 0 and x > 0 { across.push("{x} at {x}") }
+    }
+
+    for y in area.top..=area.bottom {
+      (start, end) = (page.spot(F64(area.left), F64(y)), page.spot(F64(area.right), F64(y)))
+      expect page.line_weight(start, end) == if y % 10 == 0 { :bold } else { :thin }
+      if y % 10 == 0 and y > 0 { down.push("{y} at {y}") }
+    }
+
+    expect page.rulers() == (across, down)
+  }
+}
+
+test "arrows point to the middle of the chart, on the pages that have it" {
+  all = chart_leaves(chart_of(121, 130, []))
+  for at, page in all {
+    var expected = List<Spot>()
+    if at % 3 == 1 { expected.push((page.spot(60.5, 0.0).0, page.frame.top)) }
+    if at / 3 == 1 { expected.push((page.frame.left, page.spot(0.0, 65.0).1)) }
+    tips = page.arrow_tips()
+    expect tips.size == expected.size
+    for index, tip in tips { expect distance(tip, expected[index]) < 3.5 }
+  }
 }

@@ -1,7 +1,7 @@
 // Small charts for tests.
 import ./chart { Chart, Edit }
 import ./palette { Floss, Palette }
-import ./setup { Setup, Side }
+import ./setup { Printing, Setup, Side }
 import ./shades { Rgb }
 import ./stitches { Kind, Point, Stitch, segments_between }
 import ./symbols { Symbol }
@@ -42,6 +42,11 @@ pub fn chart_with_threads(count: Int) -> Chart {
     _ = made.apply(:stitch(List.filled_by(y + 1, x => Edit.put(full(x, y, Symbol(y))))))
   }
 
+  made
+}
+
+pub fn printed_as(take made: Chart, printing: Printing) -> Chart {
+  _ = made.apply(:set_up(Setup { ..made.setup, printing }))
   made
 }
 

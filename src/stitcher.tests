@@ -193,3 +193,35 @@ pub fn squares_of(area: Area) -> List<Point> {
     Point { x: area.left + at % wide, y: area.top + at / wide }
   })
 }
+
+pub type Weight = missing | thin | bold
+
+// How the line of the grid between two spots is drawn.
+pub fn ChartLeaf.line_weight(self, from: Spot, to: Spot) -> Weight {
+  lines = @leaf.strokes.filter(line => distance(line.from, from) + distance(line.to, to) < 0.5)
+  top = lines.last() else return :missing
+  if top.thickness >= 0.6 and top.ink.color == black { return :bold }
+  if top.thickness > 0.1 and top.ink.color.green <= 180 { :thin } else { :missing }
+}
+
+// The numbers above the grid and those to its left, each with the line that it's nearest to.
+pub fn ChartLeaf.rulers(self) -> (List<Text>, List<Text>) {
+  var across = List<Text>(), down = List<Text>()
+  for label in @leaf.labels.filter(each => each.text.to_int() is not none) {
+    // A digit is 0.556 of the font's size wide, and 0.7 high.
+    middle = @place(
+      (label.start.0 + 0.278 * label.size * F64(label.text.size), label.start.1 - 0.35 * label.size)
+    )
+
+    if label.start.1 < @frame.top { across.push("{label.text} at {middle.0.round()}") }
+    if label.start.0 < @frame.left - 11.0 { down.push("{label.text} at {middle.1.round()}") }
+  }
+
+  (across, down)
+}
+
+// An arrow is two strokes outside the grid that end at one spot.
+pub fn ChartLeaf.arrow_tips(self) -> List<Spot> {
+  outside = @leaf.strokes.filter(line => not line.is_grid_line() and not @frame.has(line.to))
+  outside.chunks(2).filter_map(pair => if pair[0].to == pair[1].to { pair[0].to } else { none })
+}
