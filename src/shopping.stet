@@ -27,6 +27,17 @@ pub data Item {
   skeins: Int,
 }
 
+// The rule in NOTES.md, rounded up to a millimeter. In thousandths of a square, a cross takes
+// 4,830, a half stitch 2,415 and a backstitch three times its length. With half as much again,
+// that's 0.0381 mm for each thousandth of an inch.
+spec fn is_estimate(strand_mm: Int, total: Total, fabric: Fabric) -> Bool {
+  worked = (total.full * 4830 + total.half * 2415) * fabric.strands
+    + total.back_length * 3 * fabric.back_strands
+  (strand_mm - 1) * fabric.count * 10_000
+    < worked * fabric.over * 381
+    <= strand_mm * fabric.count * 10_000
+}
+
 // Lists the threads that have stitches, in the palette's order.
 pub fn list(planned: Chart) -> List<Item> {
   // The key and the shopping list are made from this, and between them its items have each stitch.
@@ -34,12 +45,36 @@ pub fn list(planned: Chart) -> List<Item> {
     == planned.by_place.size
   claim every each in result { each.skeins * 48_000 >= each.strand_mm }
 
+  // Each item has its own thread's counts, and the thread that those take on this chart's fabric.
+  claim every each in result {
+    planned.setup.palette.threads.has(each.total.thread)
+      and totals.is_exact(each.total, planned.stitches())
+      and is_estimate(each.strand_mm, each.total, planned.setup.fabric)
+      and (each.skeins - 1) * 48_000 < each.strand_mm
+  }
+
+  // Whichever stitch she comes to, she has bought a skein for it, and it has one row in the key.
+  claim every stitch in planned.stitches() {
+    result.any(each => each.total.thread.symbol == stitch.thread and each.skeins >= 1)
+  }
+
+  claim every i in 0..result.size {
+    every j in 0..i {
+      result[i].total.thread.symbol != result[j].total.thread.symbol
+    }
+  }
+
+  // Nor does she buy a thread that she has no use for.
+  claim every each in result { each.total.full + each.total.half + each.total.back > 0 }
+
   totals.by_thread(planned)
     .filter(total => total.count() > 0)
     .map(total => item(total, planned.setup.fabric))
 }
 
 fn item(total: Total, fabric: Fabric) -> Item {
+  claim result.total == total and is_estimate(result.strand_mm, total, fabric)
+
   // The skeins hold at least the estimate, and one fewer wouldn't.
   claim (result.skeins - 1) * 48_000 < result.strand_mm <= result.skeins * 48_000
 
