@@ -39,9 +39,52 @@ pub fn Chart.stitches(self) -> List<Stitch> {
   @by_place.values()
 }
 
+// What a place holds after one edit.
+spec fn after_edit(held: Stitch?, place: Place, change: Edit) -> Stitch? {
+  match change {
+    :put(stitch) => if stitch.place() == place { stitch } else { held }
+    :erase(erased) => if erased == place { none } else { held }
+  }
+}
+
+spec fn after_edits(held: Stitch?, place: Place, edits: [Edit]) -> Stitch? {
+  last = edits.last() else return held
+  after_edit(after_edits(held, place, edits[..edits.size - 1]), place, last)
+}
+
+// Whether the change turns one chart into the other. This fixes the setup and every place.
+spec fn leads(from: Chart, change: Change, to: Chart) -> Bool {
+  match change {
+    :set_up(setup) => to.setup == setup and identical(to.by_place, from.by_place)
+    :stitch(edits) => to.setup == from.setup and every place: Place {
+      to.by_place.get(place) == after_edits(from.by_place.get(place), place, edits)
+    }
+  }
+}
+
+spec fn is_refused(current: Chart, change: Change) -> Bool {
+  change is :set_up(setup) and not every _, stitch in current.by_place { allows(setup, stitch) }
+}
+
+proof fn first_edit_first(held: Stitch?, place: Place, first: Edit, rest: [Edit]) {
+  claim after_edits(held, place, [first] + rest)
+    == after_edits(after_edit(held, place, first), place, rest)
+
+  if rest.size > 0 { first_edit_first(held, place, first, rest[..rest.size - 1]) }
+}
+
 // Makes the change, and returns the one that undoes it. Only a new setup can be refused.
 pub fn Chart.apply(edit self, change: Change) -> Change {
+  claim fails == is_refused(old self, change)
   claim if fails { identical(self, old self) }
+
+  // It changes what it says and nothing else.
+  claim if succeeds { leads(old self, change, self) }
+
+  // The change that's returned can't be refused, and brings back the chart that there was.
+  claim if succeeds {
+    not is_refused(self, result) and leads(self, result, old self)
+  }
 
   match change {
     :set_up(setup) => :set_up(@set_up(setup))
@@ -49,7 +92,29 @@ pub fn Chart.apply(edit self, change: Change) -> Change {
       var undoing = List<Edit>()
 
       // allow(slow-guard): the test looks through the palette, which is short.
-      for each in edits { undoing.push(@make(each)) }
+      for done, each in edits {
+        invariant @setup == old @setup
+        invariant every place: Place {
+          @by_place.get(place) == after_edits((old @by_place).get(place), place, edits[..done])
+        }
+
+        invariant every place: Place {
+          (old @by_place).get(place) == after_edits(@by_place.get(place), place, undoing.reversed())
+        }
+
+        opposite = @make(each)
+        prove every place: Place {
+          after_edits(@by_place.get(place), place, [opposite] + undoing.reversed())
+            == (old @by_place).get(place)
+        } by {
+          first_edit_first(@by_place.get(place), place, opposite, undoing.reversed())
+        }
+
+        spec earlier = undoing.reversed()
+        undoing.push(opposite)
+        prove undoing.reversed() == [opposite] + earlier
+      }
+
       :stitch(undoing.reversed())
     }
   }
@@ -67,6 +132,11 @@ fn Chart.set_up(edit self, setup: Setup) -> Setup {
 
 fn Chart.make(edit self, change: Edit) -> Edit {
   require if change is :put(stitch) { allows(@setup, stitch) }
+  claim @setup == old @setup
+  claim every each: Place {
+    @by_place.get(each) == after_edit((old @by_place).get(each), each, change)
+      and (old @by_place).get(each) == after_edit(@by_place.get(each), each, result)
+  }
 
   (place, previous) = match change {
     :put(stitch) => (stitch.place(), @by_place.put(stitch.place(), stitch))

@@ -64,6 +64,17 @@ pub fn Palette.add(edit self, floss: Floss) -> Symbol {
 
 // Swaps a thread's floss for another. Its symbol, and so its stitches, stay.
 pub fn Palette.replace(edit self, symbol: Symbol, floss: Floss) {
+  claim fails
+    == (old @threads).any(thread => thread.symbol != symbol and thread.floss.code == floss.code)
+  claim if fails { @threads == old @threads }
+  claim if succeeds {
+    @threads == (old @threads).map(thread => if thread.symbol == symbol {
+      Thread { floss, symbol }
+    } else {
+      thread
+    })
+  }
+
   if @threads.any(thread => thread.symbol != symbol and thread.floss.code == floss.code) {
     fail Refusal.already_there
   }
@@ -71,4 +82,11 @@ pub fn Palette.replace(edit self, symbol: Symbol, floss: Floss) {
   @threads[@position(symbol)].floss = floss
 }
 
-pub fn Palette.remove(edit self, symbol: Symbol) { _ = @threads.remove(@position(symbol)) }
+pub fn Palette.remove(edit self, symbol: Symbol) {
+  // The other threads keep their symbols.
+  claim every thread: Thread {
+    @threads.has(thread) == ((old @threads).has(thread) and thread.symbol != symbol)
+  }
+
+  _ = @threads.remove(@position(symbol))
+}
