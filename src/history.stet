@@ -9,6 +9,10 @@ pub type History {
   past: List<Frozen<Change>> = [],
   future: List<Frozen<Change>> = [],
 }
+  // The chart is saved only when its revision is new, so no change may slip past that.
+  claim every method {
+    @revision > old @revision or (@revision == old @revision and identical(@chart, old @chart))
+  }
 
 pub fn History.new(take start: Chart) -> History { History { chart: Frozen.of(start) } }
 

@@ -56,6 +56,19 @@ test "a kill loses only the last two seconds" with scenarios {
   })
 }
 
+test "an undo, a redo or a new setup is saved too, after an earlier save" with scenarios {
+  (keys, expected) =
+    each(("u", " 1 stitch"), ("uu", " 0 stitches"), ("uur", " 1 stitch"), ("s!\r", "Sampler!"))
+  scenarios.run(main, autostart: false, () => {
+    first = start("a.stitch", " 0 stitches")
+    press(first, " \x1b[Cf", "2,400 stitches")
+    _ = tasks.sleep(2100ms)
+    press(first, keys, expected)
+    expect quit(first, "q") == 0
+    expect quit(start("a.stitch", expected), "q") == 0
+  })
+}
+
 test "a power cut during a save leaves the old chart or the new" with scenarios {
   scenarios.run(main, autostart: false, () => {
     expect quit(start("a.stitch", " 0 stitches"), " q") == 0

@@ -1,0 +1,60 @@
+import ./samples { back, blue, chart_of, full, half, pink, red }
+import ./typing { Sitting, clear, delete, down, escape, right }
+
+// Each way that she can change a chart. Each ends on the drawing screen, and is at most one change.
+table Gesture | keys: Text {
+  step_right  | "{right}"
+  step_down   | "{down}"
+  next_thread | "]"
+  cross       | "x "
+  slant       | "\\ "
+  outline     | "b {right}{down} {escape}"
+  erase       | "{delete}"
+  fill        | "xf"
+  wipe        | "ef"
+  add_black   | "a310\r{escape}"
+  add_green   | "a699\r{escape}"
+  recolor     | "c310\r{escape}"
+  remove      | "-"
+  retitle     | "s!\r"
+  widen       | "s{down}{clear}8\r"
+  narrow      | "s{down}{clear}3\r{escape}"
+  take_offer  | "l\r{escape}"
+  undo        | "u"
+  redo        | "r"
+}
+
+type Gestures = List<Gesture> where it.size <= 16
+
+test "u and r walk through every chart that her keys have made" (gestures: Gestures) {
+  start = chart_of(5, 3, [full(0, 0, red), half(1, 0, pink), back((2, 2), (3, 2), blue)])
+  var sitting = Sitting(start, (60, 18))
+  var versions: List<Chart> = [start], at = 0
+  for gesture in gestures {
+    _ = sitting.press(gesture.keys)
+    if gesture is :undo {
+      at = max(at - 1, 0)
+    } else if gesture is :redo {
+      at = min(at + 1, versions.size - 1)
+    } else if sitting.chart() != versions[at] {
+      at += 1
+      versions.truncate(at)
+      versions.push(sitting.chart())
+    }
+
+    expect sitting.chart() == versions[at]
+  }
+
+  for version in reverse versions[..at] {
+    _ = sitting.press("u")
+    expect sitting.chart() == version
+  }
+
+  expect sitting.press("u").contains("Nothing to undo.")
+  for version in versions[1..] {
+    _ = sitting.press("r")
+    expect sitting.chart() == version
+  }
+
+  expect sitting.press("r").contains("Nothing to redo.")
+}
