@@ -47,6 +47,13 @@ pub fn rescue(current: Chart) -> Text {
   }
 }
 
+// Whether there's a file here that begins as a chart does, even if the rest is damaged.
+pub fn is_chart(path: Path) -> Bool {
+  io.stat(path)?.kind == :file
+    and io.open(path).read_exact(0, signature.size) is some(start)
+    and start.starts_with(signature)
+}
+
 fn encode(current: Chart) -> List<u8> { concat([signature, bytes.encode(current)]) }
 
 // Reading tests the claims of Chart and Palette, so a file that breaks one is refused.

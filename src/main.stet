@@ -54,7 +54,11 @@ fn State.save_or_warn(edit self, path: Path) {
 fn print(current: Chart, path: Path, pdf_path: Path) -> Text {
   made = printout.make(current)
   {
-    if io.is_same_file(path, pdf_path) { return "Not printed: the PDF would replace the chart." }
+    // A new chart has no file until it's changed, so its name is compared too.
+    if io.is_within(pdf_path, path) or chart_file.is_chart(pdf_path) {
+      return "Not printed: the PDF would replace a chart."
+    }
+
     io.save(pdf_path, made.pdf)
   } catch e {
     return "Not printed: {e.unquoted()}"
@@ -68,7 +72,7 @@ fn State.serve(edit self, path: Path, pdf_path: Path) {
   if not @is_saved() and ui.every("save", save_interval) { @save_or_warn(path) }
   match @app.request.take() else return {
     :print => {
-      // This comes first, since only a file that exists can be told apart from the PDF.
+      // This comes first, so that the chart's file is there to be recognized under any name.
       @save_or_warn(path)
       @app.message = print(@app.editor.chart(), path, pdf_path)
     }

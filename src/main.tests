@@ -146,3 +146,27 @@ test "the PDF never replaces the chart, even one that isn't saved yet" with scen
     expect quit(start("a.stitch", "2,400 stitches"), "q") == 0
   })
 }
+
+test "the PDF doesn't take the name of a new chart that has no file yet" with scenarios {
+  scenarios.run(main, autostart: false, () => {
+    program = start("a.stitch --pdf ./a.stitch", " 0 stitches")
+    press(program, "p", "Not printed")
+    expect quit(program, "fq") == 0
+    expect quit(start("a.stitch", "2,400 stitches"), "q") == 0
+  })
+}
+
+test "the PDF never replaces another chart, but does replace an earlier print" with scenarios {
+  scenarios.run(main, autostart: false, () => {
+    expect quit(start("b.stitch", " 0 stitches"), "fq") == 0
+    mistaken = start("a.stitch --pdf b.stitch", " 0 stitches")
+    press(mistaken, " p", "Not printed")
+    expect quit(mistaken, "q") == 0
+
+    write_file("b.stitch.pdf", each("", "%PDF-1.4 of an earlier print"))
+    program = start("b.stitch", "2,400 stitches")
+    press(program, "p", "Printed")
+    expect read_file("b.stitch.pdf") is some(printed) and printed.contains("2,400 stitches")
+    expect quit(program, "q") == 0
+  })
+}
