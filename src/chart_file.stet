@@ -15,6 +15,13 @@ pub type ChartFile { contents: Frozen<Snapshot> }
 
 // Reads the chart, or starts a new one if the file is missing.
 pub fn open(path: Path) -> (ChartFile, Chart) {
+  claim never uses files except [file_changes.snapshot]
+  claim if succeeds {
+    any file_changes.snapshot(from, _) returned seen {
+      from == path and seen == result.0.contents.value
+    }
+  }
+
   contents = file_changes.snapshot(path)
   opened = if contents.bytes is some(saved) {
     decode(saved) else fail NotAChart {}
@@ -27,6 +34,19 @@ pub fn open(path: Path) -> (ChartFile, Chart) {
 
 // Fails with :changed, and leaves the file alone, if anything else has written to it meanwhile.
 pub fn ChartFile.save(edit self, path: Path, current: Chart) {
+  // It replaces only what was last read or written here, and succeeds only once it has.
+  claim before Snapshot.replace_if_unchanged(seen, target, _, _) {
+    seen == old @contents.value and target == path
+  }
+
+  claim if succeeds {
+    any Snapshot.replace_if_unchanged(_, _, written, _) returned _ {
+      written == encode(current) and @contents.bytes is some(kept) and kept == written
+    }
+  }
+
+  claim if fails { @contents.value == old @contents.value }
+
   encoded = encode(current)
   @contents.value.replace_if_unchanged(path, encoded)
   @contents = Frozen.of(Snapshot { bytes: encoded })
@@ -48,7 +68,7 @@ pub fn rescue(current: Chart) -> Text {
 }
 
 // Whether there's a file here that begins as a chart does, even if the rest is damaged.
-pub fn is_chart(path: Path) -> Bool {
+pub fn is_chart(path: Path) -> Bool uses files.read {
   io.stat(path)?.kind == :file
     and io.open(path).read_exact(0, signature.size) is some(start)
     and start.starts_with(signature)

@@ -2,6 +2,7 @@
 //
 // Charts cross stitch on the terminal. The chart is saved in FILE as it changes.
 import cli
+import file_changes
 import io
 import screen_io { ScreenIo }
 import terminal
@@ -20,6 +21,20 @@ data Options {
 
 Options is cli.Cli { file as "FILE", pdf as "--pdf OUT" }
 
+// A file is written in only three ways: by a save that finds it unchanged, under a name that's
+// free, or by a print, which has just seen that it isn't a chart.
+claim never uses files except [
+  chart_file.open,
+  chart_file.is_chart,
+  io.is_within,
+  file_changes.Snapshot.replace_if_unchanged,
+  io.save_new,
+  io.save,
+]
+
+claim never uses file_changes.Snapshot.replace_if_unchanged except [ChartFile.save]
+claim never uses io.save except [print]
+
 // How long the program has to finish after a signal such as SIGTERM.
 const time_to_stop = 5s
 
@@ -33,6 +48,14 @@ type State { app: App, file: ChartFile, saved_revision: Int = 0 }
 fn State.is_saved(self) -> Bool { @saved_revision == @app.editor.history.revision }
 
 fn State.save(edit self, path: Path) {
+  // The chart counts as saved only once it has been.
+  claim succeeds == @is_saved()
+  claim if succeeds and not (old self).is_saved() {
+    any ChartFile.save(_, target, saved) returned _ {
+      target == path and saved == @app.editor.chart()
+    }
+  }
+
   if @is_saved() { return }
   @file.save(path, @app.editor.chart())
   @saved_revision = @app.editor.history.revision
@@ -52,6 +75,8 @@ fn State.save_or_warn(edit self, path: Path) {
 
 // Returns what to tell the user.
 fn print(current: Chart, path: Path, pdf_path: Path) -> Text {
+  claim before io.save(target, _, _) { last chart_file.is_chart(target) returned false }
+
   made = printout.make(current)
   {
     // A new chart has no file until it's changed, so its name is compared too.
