@@ -1,4 +1,7 @@
+import ./chart { Chart }
 import ./samples { Sketch, back, blue, chart_of, full, half, pink, red }
+import ./setup { Setup }
+import ./typing { Sitting, down, right }
 
 test "a carry crosses as many bare squares as it says, and no more" {
   expect find([full(0, 0, red), full(4, 0, red)], 3).is_empty()
@@ -59,4 +62,63 @@ test "the search agrees with comparing every pair" (sketches: List<Sketch>, carr
       other => other != stitch and other.thread == stitch.thread and are_close(stitch, other, carry)
     )
   })
+}
+
+fn neighbors(whole: Chart, stitch: Stitch) -> Set<Symbol> {
+  near = whole.stitches()
+    .filter(other => other != stitch and are_close(stitch, other, whole.setup.carry))
+  Set.of(near.map(other => other.thread))
+}
+
+fn lone_in(whole: Chart) -> Set<Stitch> {
+  Set.of(whole.stitches().filter(stitch => not neighbors(whole, stitch).has(stitch.thread)))
+}
+
+fn carrying(sketches: [Sketch], carry: Carry) -> Chart {
+  var made = chart_of(9, 9, sketches.map(sketch => sketch.stitch()))
+  _ = made.apply(:set_up(Setup { ..made.setup, carry }))
+  made
+}
+
+type Sketches = List<Sketch> where it.size <= 10
+
+test "l shows each lone stitch once, with the colors within her carry" (
+  sketches: Sketches,
+  carry: Short,
+) {
+  made = carrying(sketches, carry)
+  var sitting = Sitting(made), screen = sitting.press("l"), left = lone_in(made)
+  count = left.size
+  expect screen.contains("No lone stitches") == (count == 0)
+  for number in 1..=count {
+    :reviewing(found) = sitting.state.screen else panic("the review has ended")
+    expect screen.contains("Lone stitch {number} of {count}")
+    expect left.swap_remove(found.stitch())
+    expect found.places() == Set.of(lone_in(made).map(stitch => stitch.place()))
+    expect Set.of(found.offers) == neighbors(made, found.stitch())
+    screen = sitting.press(right)
+  }
+
+  expect sitting.chart() == made
+}
+
+test "taking an offer recolors just that stitch, and saves its thread start" (
+  sketches: Sketches,
+  carry: Short,
+  steps: Short,
+  choice: Short,
+) {
+  var sitting = Sitting(carrying(sketches, carry))
+  _ = sitting.press("l{right.repeat(steps)}{down.repeat(choice)}")
+
+  // Each offer leaves fewer lone stitches, so this ends.
+  while sitting.state.screen is :reviewing(found)
+      and found.offers.get(found.choice) is some(thread) {
+    (before, stitch) = (copy sitting.chart(), found.stitch())
+    recolored = Stitch { ..stitch, thread }
+    _ = sitting.press("\r")
+    expect Set.of(sitting.chart().stitches())
+      == Set.of(before.stitches().map(each => if each == stitch { recolored } else { each }))
+    expect lone_in(before).has_all(lone_in(sitting.chart())) and lone_in(before).has(stitch)
+  }
 }
