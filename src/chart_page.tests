@@ -187,6 +187,20 @@ test "no tag hides a symbol where two outlines and a stitch share a square" {
   expect hidden_symbols(chart_of(3, 3, lines + [under])).is_empty()
 }
 
+test "a symbol is clear of its own slant, and of an outline along the sides of its square" {
+  under = each(full(1, 1, pink), half(1, 1, pink), falling(1, 1, pink))
+  corners = [(1, 1), (2, 1), (2, 2), (1, 2), (1, 1)]
+  outline = List.filled_by(4, at => back(corners[at], corners[at + 1], red))
+  leaf = chart_leaves(chart_of(3, 3, outline + [under]))[0].leaf
+  symbol = leaf.stamps[0]
+  for line in leaf.strokes.filter(stroke => not stroke.is_disc()) {
+    // Most of a symbol is within 0.32 of its size from its center.
+    expect not Stroke { ..line, thickness: line.thickness + 0.64 * symbol.size }.covers(
+      symbol.center
+    )
+  }
+}
+
 test "every tenth line is bold and has its number, and the lines are evenly spaced" {
   printing = Printing { scale: each(Scale.all), overlap: each(0, 3) }
   for page in chart_leaves(printed_as(chart_of(73, 85, []), printing)) {

@@ -74,8 +74,10 @@ pub fn leaves(file: Str) -> List<Leaf> {
   offsets = between(file[start..], "f \n", "trailer").lines().map(line => whole(line[..10]))
   objects = offsets.map(offset => Text(between(file[offset..], " 0 obj\n", "\nendobj")))
   catalog = linked(objects, file[start..], "/Root ")
-  kids = between(linked(objects, catalog, "/Pages "), "/Kids [", " 0 R]").split_text(" 0 R ")
-  kids.map(kid => read_page(objects, objects[whole(kid) - 1]))
+  tree = linked(objects, catalog, "/Pages ")
+  kids = between(tree, "/Kids [", " 0 R]").split_text(" 0 R ").map(kid => whole(kid))
+  if whole(between(tree, "/Count ", " ")) != kids.size { panic("the pages are miscounted") }
+  kids.map(kid => read_page(objects, objects[kid - 1]))
 }
 
 fn between(text: Str, before: Str, after: Str) -> Text {
@@ -98,12 +100,28 @@ fn stream(object: Str) -> Text {
   rest[..length]
 }
 
+// Requires the page or stamp to have this font, in the face and encoding that the tests assume.
+fn check_font(objects: [Text], user: Str, name: Str) {
+  font = between(linked(objects, user, "/Font "), "{name} <<", ">>")
+  if not (font.contains("/BaseFont /Helvetica") and font.contains("/WinAnsiEncoding")) {
+    panic("{name} isn't Helvetica")
+  }
+}
+
+// A stamp shows only what's inside its box, which is taken to be 10 wide around its center.
+fn read_stamp(objects: [Text], form: Str) -> Text {
+  if between(form, "/BBox [", "]") != "-5 -5 5 5" { panic("a stamp has the wrong box") }
+  check_font(objects, form, "/Plain")
+  stream(form)
+}
+
 // What the operators q and Q save and restore. `origin` and `scale` apply only to stamps.
 data Pen {
   clip: Frame,
   fill: Rgb = black,
   stroke: Rgb = black,
   thickness: F64 = 1.0,
+  has_round_ends: Bool = false,
   origin: Spot = (0.0, 0.0),
   scale: F64 = 1.0,
 }
@@ -149,6 +167,7 @@ fn read_page(objects: [Text], page: Str) -> Leaf {
       ("W", []) => pen.clip = rectangle.take() else panic("no path")
       ("S", []) => match rectangle.take() {
         some(area) => leaf.boxes.push(area)
+        none if not pen.has_round_ends => panic("a line has square ends, so a disc wouldn't show")
         none => leaf.strokes.push(Stroke {
           from,
           to,
@@ -160,12 +179,16 @@ fn read_page(objects: [Text], page: Str) -> Leaf {
         (pen.origin, pen.scale) = ((x, height - y), a)
       }
       ("Do", []) => {
-        drawing = stream(linked(objects, stamp_names, "{name} "))
+        drawing = read_stamp(objects, linked(objects, stamp_names, "{name} "))
         leaf.stamps.push(Stamp { drawing, center: pen.origin, size: 10.0 * pen.scale, ink })
       }
-      ("Tf", [points]) => size = points
+      ("Tf", [points]) => {
+        check_font(objects, page, name)
+        size = points
+      }
       ("Tj", []) => leaf.labels.push(Label { text, start: from, size, ink })
-      ("J" | "j", [style]) if style == 1.0 => {}
+      ("J", [style]) => pen.has_round_ends = style == 1.0
+      ("j", [_]) => {}
       ("BT" | "ET" | "n", []) => {}
       else => panic("can't read {numbers} {token}")
     }

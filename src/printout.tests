@@ -116,6 +116,17 @@ test "nothing is printed within a third of an inch of the paper's edge" {
   }
 }
 
+test "the footer is below all else on the fullest pages" {
+  made = each(chart_of(60, 125, []), chart_with_threads(26))
+  for leaf in printed(printed_as(made, Printing { paper: each(Paper.all), overlap: 5 }))[1..] {
+    notes = leaf.labels.filter(label => label.size == 8.0)
+    lowest = leaf.boxes.map(area => area.bottom)
+      + leaf.labels.filter_map(label => if label.size != 8.0 { label.start.1 } else { none })
+    expect notes.size == 2 and lowest.all(y => y < notes[0].start.1 - 8.0)
+    expect notes[0].start.1 < notes[1].start.1 - 8.0
+  }
+}
+
 test "squares are one size on every page, so that the pages can be taped together" {
   all = chart_leaves(printed_as(chart_of(104, 123, []), Printing { scale: each(Scale.all) }))
   expect all.all(page => (page.square() - all[0].square()).abs() < 0.01)
