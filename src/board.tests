@@ -1,0 +1,82 @@
+import ./samples { Sketch, back, blue, chart_of, full, pink, red }
+import ./stitches { Stitch }
+
+// The cells of a board that has scrolled to the cursor.
+data Shown { cells: List<List<(Char, Style)>>, lines: List<Text>, zoom: Zoom }
+
+fn shown_at(whole: Chart, cursor: Point, zoom: Zoom, flagged: Set<Place> = Set()) -> Shown {
+  var editor = Editor(whole), viewport = Viewport { zoom }, frame = Frame.new((56, 26))
+  editor.jump_to(cursor)
+  draw(edit frame, editor, edit viewport, flagged)
+  Shown {
+    cells: frame.runs()
+      .map(row => row.flat_map(run => run.text.char_list().map(char => (char, run.style)))),
+    lines: frame.text().lines().map(line => Text(line)),
+    zoom,
+  }
+}
+
+// Finds a square's top left cell as she does, by counting from the rulers' 110 and 60.
+fn Shown.cell_of(self, square: Point) -> (Int, Int) {
+  column = @lines[0].bytes.find_bytes("110") else panic("column 110 isn't shown")
+  row = @lines.find_where(line => line.starts_with(" 60")) else panic("row 60 isn't shown")
+  (column + (square.x - 109) * @zoom.columns, row + (square.y - 59) * @zoom.rows)
+}
+
+// The two characters at the bottom right of a square, and the color behind them.
+fn Shown.square(self, square: Point) -> (Text, Color) {
+  (column, row) = @cell_of(square)
+  cells = @cells[row + @zoom.rows - 1][column + @zoom.columns - 2..]
+  ("{cells[0].0}{cells[1].0}", cells[0].1.background)
+}
+
+const past_the_sketches = Point { x: 110, y: 60 }
+
+type Sketches = List<Sketch> where it.size <= 12
+
+test "a scrolled board shows each square's symbol and slant" (sketches: Sketches, zoom: Zoom) {
+  all = sketches.filter(each => each.kind is not :back).map(each => each.stitch_from(102, 52))
+  board = shown_at(chart_of(200, 200, all), past_the_sketches, zoom)
+  for y in 52..60 {
+    for x in 102..110 {
+      (text, color) = board.square(Point { x, y })
+      Stitch { shape, thread } = all.last_where(
+        each => each.place() == :square(Point { x, y })
+      ) else {
+        expect text == "· "
+        continue
+      }
+
+      slant = if shape is :half(_, way) {
+        if way is :rising { "/" } else { "\\" }
+      } else {
+        " "
+      }
+
+      expect text == "{['●', '+', '△'][thread]}{slant}"
+      if shape is :full(_) { expect color == thread_colors[thread] }
+    }
+  }
+}
+
+const thread_colors: [Color; 3] = [:rgb(200, 30, 40), :rgb(230, 90, 110), :rgb(20, 60, 170)]
+
+test "a scrolled board shows each diagonal in its direction and color" {
+  lines: List<Stitch> = [back((103, 53), (104, 54), blue), back((106, 53), (105, 54), pink)]
+  board = shown_at(chart_of(200, 200, lines), past_the_sketches, :close)
+  (column, row) = board.cell_of(Point { x: 103, y: 53 })
+  drawn = [row, row + 1].map(at => board.cells[at][column..column + 12])
+  expect drawn.map(cells => cells.map(((char, _)) => "{char}").join(""))
+    == ["⠑⢄        ⢀⠔", "  ⠑⢄  · ⢀⠔⠁ "]
+  expect drawn[0][0].1.color == thread_colors[blue] and drawn[0][11].1.color == thread_colors[pink]
+}
+
+test "only the stitches that are flagged stand out" {
+  (lone, other, line) = (full(103, 53, red), full(104, 53, red), back((106, 55), (107, 55), red))
+  flagged = Set.of([lone.place(), line.place()])
+  board = shown_at(chart_of(200, 200, [lone, other, line]), past_the_sketches, :normal, flagged)
+  expect board.square(lone.place().start()) == ("● ", terminal_color(attention))
+  expect board.square(other.place().start()) == ("● ", thread_colors[red])
+  (column, row) = board.cell_of(line.place().start())
+  expect board.cells[row][column].1.color == terminal_color(attention)
+}
