@@ -1,4 +1,4 @@
-import ./samples { back, blue, chart_of, full, half, red }
+import ./samples { back, blue, chart_of, full, half, pink, red }
 
 fn blank(width: Int, height: Int) -> Editor { Editor(chart_of(width, height, [])) }
 
@@ -31,6 +31,13 @@ test "a fill stops at a diagonal wall, and is undone in one step" {
   editor.fill()
   expect editor.chart().stitches()[3..] == [full(0, 0, red), full(1, 0, red), full(0, 1, red)]
   expect editor.undo() and editor.chart().stitches().size == 3
+}
+
+test "a fill stops at another thread, and at another kind of stitch" {
+  wall = each(full(2, 0, pink), half(2, 0, blue))
+  var editor = Editor(chart_of(4, 1, [full(0, 0, blue), full(1, 0, blue), wall, full(3, 0, blue)]))
+  editor.fill()
+  expect editor.chart().stitches() == [full(0, 0, red), full(1, 0, red), wall, full(3, 0, blue)]
 }
 
 test "backstitch reaches the far corners, and going over it again adds nothing" {

@@ -1,5 +1,5 @@
-import ./samples { chart_of, full, red }
-import ./typing { Sitting, down, escape }
+import ./samples { blue, chart_of, full, red }
+import ./typing { Sitting, down, escape, right }
 
 fn codes(sitting: Sitting) -> List<Text> {
   sitting.chart().setup.palette.threads.map(thread => thread.floss.code)
@@ -30,4 +30,20 @@ test "only a thread with no stitches can be removed" {
   expect sitting.press("-").contains("still has stitches")
   expect sitting.press("3--e x-- f").contains("Press a to add a thread.")
   expect codes(sitting).is_empty() and sitting.chart().stitches().is_empty()
+}
+
+test "the needle has the thread that's shown, when the symbols are out of order" {
+  // Red is removed, and its symbol goes to black, which comes last.
+  var sitting = Sitting(chart_of(4, 2, [full(1, 0, blue)]))
+  expect sitting.press("-a310\r ").contains("3  ●  DMC 310 Black")
+  expect sitting.selection() == "DMC 310 Black"
+  _ = sitting.press("{right}i{right} ")
+  expect sitting.selection() == "BLUE Blue"
+  _ = sitting.press("[{right} ")
+  expect sitting.selection() == "PINK Pink"
+  expect sitting.chart()
+      .stitches()
+      .sorted_by(each => each.place().start().x)
+      .map(each => each.thread)
+    == [0, 2, 2, 1]
 }

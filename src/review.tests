@@ -1,5 +1,5 @@
 import ./samples { back, blue, chart_of, full, half, pink, red }
-import ./typing { Sitting, delete, down, escape, right }
+import ./typing { Sitting, delete, down, escape, right, up }
 
 // A pink speck between red and blue, and a pink half stitch far from everything.
 fn speckled() -> Sitting {
@@ -17,6 +17,7 @@ test "lone stitches come in reading order, and Enter takes the most similar neig
   var sitting = speckled()
   screen = sitting.press("l")
   expect screen.contains("Lone stitch 1 of 2") and screen.contains("Column 3, row 1")
+  expect screen.contains("+  PINK Pink")
   expect sitting.press("\r").contains("Lone stitch 1 of 1")
   expect sitting.chart().at(full(2, 0, red).place()) == full(2, 0, red)
 
@@ -28,6 +29,17 @@ test "another neighbor can be chosen" {
   var sitting = speckled()
   _ = sitting.press("l{down}\r")
   expect sitting.chart().at(full(2, 0, red).place()) == full(2, 0, blue)
+}
+
+test "the color that's highlighted is the one that Enter takes" {
+  (keys, name, thread) =
+    each(("", "PINK Pink", pink), (down, "DMC 699 Green", Symbol(3)), (up, "BLUE Blue", blue))
+  var sitting = Sitting(chart_of(3, 3, [full(1, 1, red), full(0, 1, blue), full(2, 1, pink)]))
+  screen = sitting.press("a699\r{down}{down} l{right}{keys}")
+  expect screen.contains("Column 2, row 2") and screen.contains("RED Red")
+  expect sitting.selection() == name
+  _ = sitting.press("\r")
+  expect sitting.chart().at(full(1, 1, red).place()) == full(1, 1, thread)
 }
 
 test "a stitch with no neighbor can be kept or erased" {

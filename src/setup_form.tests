@@ -1,4 +1,5 @@
 import ./samples { chart_of, full, red }
+import ./setup { Fabric, Printing }
 import ./typing { Sitting, clear, down, escape }
 
 test "the form changes the setup, as one step that can be undone" {
@@ -24,4 +25,36 @@ test "the chart can't shrink past its stitches" {
 
 test "each field reads back what it shows" (start: Setup) {
   for field in Field.all { expect field.set(start, field.text(start)) == start }
+}
+
+test "each setting is typed beside its own label" {
+  var sitting = Sitting(chart_of(4, 2, []))
+  typed = [
+    ("Title", "Roses"),
+    ("Width", "11"),
+    ("Height", "12"),
+    ("Fabric count", "28"),
+    ("Stitched over", "2"),
+    ("Fabric color", "#102030"),
+    ("Strands", "3"),
+    ("Back strands", "4"),
+    ("Carry", "6"),
+    ("Paper", "letter"),
+    ("Print size", "large"),
+    ("Page overlap", "5"),
+  ]
+
+  keys = typed.map(((_, text)) => "{clear}{text}").join(down)
+  screen = sitting.press("s{keys}").words().list().join(" ")
+  for (label, text) in typed { expect screen.contains("{label} {text} ") }
+  _ = sitting.press("\r")
+  expect sitting.chart().setup == Setup {
+    title: "Roses",
+    width: 11,
+    height: 12,
+    fabric: Fabric { count: 28, over: 2, color: shades.hex(0x102030), strands: 3, back_strands: 4 },
+    carry: 6,
+    printing: Printing { paper: :letter, scale: :large, overlap: 5 },
+    palette: chart_of(4, 2, []).setup.palette,
+  }
 }

@@ -31,3 +31,13 @@ pub fn Sitting.press(edit self, keys: Str) -> Text {
 }
 
 pub fn Sitting.chart(self) -> read Chart { @state.editor.chart() }
+
+// The text on the screen that's in reverse video, as the thread that's selected is.
+pub fn Sitting.selection(edit self) -> Text {
+  @frame()
+    .runs()
+    .flat_map(row => row.filter(run => run.style.reverse))
+    .map(run => run.text)
+    .join("")
+    .trim()
+}

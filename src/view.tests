@@ -66,8 +66,9 @@ test "t shows the totals and what to buy" {
   var sitting = Sitting(chart_of(70, 28, []))
   screen = sitting.press("f3/ b {right}{right} t").words().list().join(" ")
   expect screen.contains("Fabric to buy: 11.0 × 8.0 in")
+  expect screen.contains("Thread Full Half Back Length Skeins")
   expect screen.contains("● RED Red 1,959 0 0 8.6 m 2")
-    and screen.contains("BLUE Blue 0 1 2 0.1 m 1")
+    and screen.contains("△ BLUE Blue 0 1 2 0.1 m 1")
   expect screen.contains("Total 1,959 1 2 3") and not screen.contains("PINK")
   expect not sitting.press(escape).contains("Fabric to buy")
 }
