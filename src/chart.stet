@@ -36,6 +36,15 @@ pub fn Chart.stitches(self) -> List<Stitch> {
     every j in 0..i { result[i].place() != result[j].place() }
   }
 
+  // This spells out "on the fabric" without `fits`, which the code relies on too.
+  claim every stitch in result {
+    match stitch.shape {
+      :full(at) | :half(at, _) => at.x + 1 <= @setup.width and at.y + 1 <= @setup.height
+      :back(line) =>
+        [line.from, line.to].all(end => end.x <= @setup.width and end.y <= @setup.height)
+    }
+  }
+
   @by_place.values()
 }
 

@@ -84,6 +84,15 @@ pub spec fn is_page_sized(area: Area, of: Setup) -> Bool {
 // The square that decides which page counts a stitch. For a backstitch, that's the square at its
 // middle, or if that's on a line of the grid, the one to the right or below where there is one.
 pub fn home(stitch: Stitch, of: Setup) -> Point {
+  // The claims on `split` rest on this, which keeps a stitch from being counted where it isn't
+  // shown.
+  claim match stitch.shape {
+    :full(at) | :half(at, _) => result == at
+    :back(line) => not stitch.place().fits(of.width, of.height)
+      or (2 * result.x <= line.from.x + line.to.x <= 2 * result.x + 2
+        and 2 * result.y <= line.from.y + line.to.y <= 2 * result.y + 2)
+  }
+
   match stitch.place() {
     :square(square) => square
     :line(line) => Point {
