@@ -13,6 +13,8 @@
 5. Every square of my chart is printed on some page.
 6. The shopping list never has less thread than the estimate calls for.
 7. I don't lose work: any change can be undone, and saving never overwrites a file that isn't the chart I opened.
+8. The paper shows my chart: each stitch in its place, with its slant and the symbol that the key gives its thread.
+9. A chart that I open later has the symbols of the pages that I've already printed.
 
 ## Other rules
 - A side of a chart has at most 999 squares, and a chart at most 72 threads, since that's how many symbols there are.
@@ -26,4 +28,5 @@
 - Printing replaces the file that has the PDF's name, unless that's a chart or has the open chart's name.
 - Undo goes back to when the file was opened.
 - A page has 50 by 60 squares of its own, or 30 by 40 in large print. It repeats the overlap from the pages to its left and above. A backstitch is counted on the page that has its middle.
+- On paper, each line of backstitch that's connected on that page has a tag with its symbol. The tag goes where the line's first stitch has the most room from other tags and half stitches' symbols, so it can still cover one where several outlines crowd a square.
 - The PDF has only Western European characters. Any other in a title or a thread's name prints as ?.
