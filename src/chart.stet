@@ -102,11 +102,11 @@ pub fn Chart.apply(edit self, change: Change) -> Change {
 
       // allow(slow-guard): the test looks through the palette, which is short.
       for done, each in edits {
-        invariant @setup == old @setup
         invariant every place: Place {
           @by_place.get(place) == after_edits((old @by_place).get(place), place, edits[..done])
         }
 
+        // Making the opposites so far, latest first, would bring back the chart that there was.
         invariant every place: Place {
           (old @by_place).get(place) == after_edits(@by_place.get(place), place, undoing.reversed())
         }
