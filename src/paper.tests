@@ -1,6 +1,5 @@
 // Reads a PDF back as the marks that a printer would put on paper. It follows the PDF standard and
 // uses none of src/pdf, so that a slip there shows. It panics at anything that it doesn't know.
-import arrays
 import ./shades { Rgb, black, white }
 
 // In points from the top left of the paper.
@@ -200,9 +199,11 @@ fn read_page(objects: [Text], page: Str) -> Leaf {
 }
 
 fn color(red: F64, green: F64, blue: F64) -> Rgb {
-  [r, g, b] =
-    arrays.map([red, green, blue], each => u8((each * 255.0).round().to_int_clamped(0, 255)))
-  Rgb { red: r, green: g, blue: b }
+  Rgb { red: level(red), green: level(green), blue: level(blue) }
+}
+
+fn level(part: F64) -> u8 {
+  u8((part * 255.0).round().to_int(0, 255) else panic("it's no color"))
 }
 
 // A string is one token, which keeps its opening bracket and has its escapes undone.
