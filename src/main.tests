@@ -170,3 +170,17 @@ test "the PDF never replaces another chart, but does replace an earlier print" w
     expect quit(program, "q") == 0
   })
 }
+
+test "saving carries on after a save that failed once it had replaced the file" with scenarios {
+  scenarios.run(main, autostart: false, () => {
+    program = start("a.stitch", " 0 stitches")
+
+    // The new file is synced and renamed, and then its folder can't be synced.
+    main_host().edit_disk(disk => disk.syncs_before_failure = 1)
+    press(program, " q", "Not saved")
+    expect read_file_bytes("a.stitch") is not none
+    main_host().edit_disk(disk => disk.syncs_before_failure = none)
+    expect quit(program, "\x1b[Cfq") == 0
+    expect quit(start("a.stitch", "2,400 stitches"), "q") == 0
+  })
+}
