@@ -1,4 +1,5 @@
 import bytes { Bytes }
+import system { FakeDisk }
 import ./palette { Thread }
 import ./samples { Sketch, back, blue, chart_of, falling, floss, full, half, pink, red }
 import ./setup { Fabric, Printing, Setup }
@@ -69,4 +70,52 @@ test "a file with a shared symbol, an unknown thread or a stitch off the chart i
   expect not is_read(5, 0, full(4, 0, 0))
   expect not is_read(5, 1, full(4, 0, 2))
   expect not is_read(4, 1, full(4, 0, 0))
+}
+
+with Fs, Disk, FileInfo, FileControl = FakeDisk.new()
+
+// How many of a save's calls to the disk work before one fails.
+const most_luck = 40
+type Luck = Int where 0 <= it <= most_luck
+type Lucks = List<Luck> where it.size <= 4
+
+// Opens a.stitch, and tries to save a different chart in it with each luck.
+fn after_bad_saves(lucks: [Luck]) -> ChartFile {
+  var file = open("a.stitch").0
+  for x, luck in lucks {
+    Fs.failing_calls = [luck]
+    file.save("a.stitch", chart_of(9, 9, [full(x, 0, red)])) catch _ {}
+  }
+
+  Fs.failing_calls = []
+  file
+}
+
+test "however earlier saves failed, the next one on a good disk keeps the chart" (
+  lucks: Lucks,
+  is_retry: Bool,
+) {
+  var file = after_bad_saves(lucks)
+  latest = chart_of(9, 9, [full(if is_retry { max(lucks.size - 1, 0) } else { 8 }, 0, red)])
+  file.save("a.stitch", latest)
+  Disk.restart(0)
+  expect open("a.stitch").1 == latest
+}
+
+test "however earlier saves failed, another copy's chart is never replaced" (lucks: Lucks) {
+  var file = after_bad_saves(lucks), other = open("a.stitch").0
+  theirs = chart_of(9, 9, [full(0, 0, blue)])
+  other.save("a.stitch", theirs)
+  for _ in 0..2 {
+    expect file.save("a.stitch", chart_of(9, 9, [])) fails io.Error { reason: :changed, .. }
+  }
+
+  expect open("a.stitch").1 == theirs
+}
+
+test "a save's last call to the disk is among those that the tests above fail" {
+  var file = after_bad_saves([most_luck])
+  Fs.failing_calls = [most_luck]
+  file.save("a.stitch", chart_of(9, 9, []))
+  expect not Fs.failing_calls.is_empty()
 }
