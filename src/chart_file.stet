@@ -10,15 +10,24 @@ const signature = "stitch chart\n"
 
 pub data NotAChart {}
 
-// `contents` is what the file held when it was last read or written here.
-pub type ChartFile { contents: Frozen<Snapshot> }
+pub type ChartFile {
+  // What the file held when it was last read or written here.
+  contents: Frozen<Snapshot>,
+  // What a save that failed was writing. It may have reached the file all the same.
+  attempted: Frozen<Snapshot>? = none,
+}
+
+// Whether these bytes are known to be this program's own, and so may be replaced.
+spec fn ChartFile.owns(self, seen: Snapshot) -> Bool {
+  seen == @contents.value or (@attempted is some(tried) and seen == tried.value)
+}
 
 // Reads the chart, or starts a new one if the file is missing.
 pub fn open(path: Path) -> (ChartFile, Chart) {
   claim never uses files except [file_changes.snapshot]
   claim if succeeds {
     any file_changes.snapshot(from, _) returned seen {
-      from == path and seen == result.0.contents.value
+      from == path and seen == result.0.contents.value and result.0.attempted is none
     }
   }
 
@@ -36,7 +45,7 @@ pub fn open(path: Path) -> (ChartFile, Chart) {
 pub fn ChartFile.save(edit self, path: Path, current: Chart) {
   // It replaces only what was last read or written here, and succeeds only once it has.
   claim before Snapshot.replace_if_unchanged(seen, target, _, _) {
-    seen == old @contents.value and target == path
+    (old self).owns(seen) and target == path
   }
 
   claim if succeeds {
@@ -45,11 +54,19 @@ pub fn ChartFile.save(edit self, path: Path, current: Chart) {
     }
   }
 
-  claim if fails { @contents.value == old @contents.value }
+  // Whatever happens, it never takes somebody else's bytes for its own.
+  claim every seen: Snapshot {
+    if @owns(seen) {
+      (old self).owns(seen) or (seen.bytes is some(held) and held == encode(current))
+    }
+  }
 
+  if @attempted is some(tried) and file_changes.snapshot(path) == tried.value { @contents = tried }
   encoded = encode(current)
+  next = Frozen.of(Snapshot { bytes: encoded })
+  @attempted = next
   @contents.value.replace_if_unchanged(path, encoded)
-  @contents = Frozen.of(Snapshot { bytes: encoded })
+  (@contents, @attempted) = (next, none)
 }
 
 // Saves a chart that couldn't go in its own file, under a new name in the working folder, and

@@ -26,6 +26,7 @@ Options is cli.Cli { file as "FILE", pdf as "--pdf OUT" }
 claim never uses files except [
   chart_file.open,
   chart_file.is_chart,
+  file_changes.snapshot,
   io.is_within,
   file_changes.Snapshot.replace_if_unchanged,
   io.save_new,
