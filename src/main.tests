@@ -184,3 +184,12 @@ test "saving carries on after a save that failed once it had replaced the file" 
     expect quit(start("a.stitch", "2,400 stitches"), "q") == 0
   })
 }
+
+test "a print that works doesn't hide that the save before it failed" with scenarios {
+  scenarios.run(main, autostart: false, () => {
+    program = start("missing/a.stitch", " 0 stitches")
+    press(program, "fp", "Printed")
+    expect screen(program).contains("Not saved")
+    expect quit(program, "Q") == 1
+  })
+}
