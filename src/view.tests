@@ -114,3 +114,16 @@ test "no keys crash the screen, and what they draw can be printed" (choices: Lis
   count = sitting.chart().by_place.size.with_noun("stitch", "stitches")
   expect printout.make(sitting.chart()).pdf.contains("({count} in all)")
 }
+
+type Choices = List<u8> where it.size <= 12
+
+test "whatever she presses, the screen goes on saying that the chart isn't saved" (
+  choices: Choices,
+) {
+  var sitting = Sitting(chart_of(6, 4, [full(0, 0, red), full(1, 0, blue)]))
+  sitting.state.warning = "Not saved: the disk is full"
+  for choice in choices {
+    screen = sitting.press(some_keys[choice % some_keys.size])
+    expect screen.contains(sitting.state.warning) and screen.contains(sitting.state.message)
+  }
+}
