@@ -42,7 +42,7 @@ pub fn show(edit state: App) {
     }
   })
 
-  status_line(state)
+  status_lines(state)
   match edit state.screen {
     :drawing => ui.intercept_keys(event => handle_key(edit state, event))
     :reviewing(_) => ui.intercept_keys(event => handle_review_key(edit state, event))
@@ -129,12 +129,14 @@ fn handle_review_key(edit state: App, event: Event) -> Bool {
   true
 }
 
-fn status_line(state: App) {
-  if not state.message.is_empty() { return ui.label(state.message, style: Style { bold: true }) }
+// Shows the message and the warning, or a hint if there's neither.
+fn status_lines(state: App) {
+  if not state.message.is_empty() { ui.label(state.message, style: Style { bold: true }) }
   if not state.warning.is_empty() {
-    return ui.label(state.warning, style: Style { color: :red, bold: true })
+    ui.label(state.warning, style: Style { color: :red, bold: true })
   }
 
+  if not (state.message.is_empty() and state.warning.is_empty()) { return }
   hint = if state.screen is :reviewing(_) {
     "Left, Right stitch  Up, Down color  Enter change  Delete erase  Esc done"
   } else {
