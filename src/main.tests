@@ -193,3 +193,19 @@ test "a print that works doesn't hide that the save before it failed" with scena
     expect quit(program, "Q") == 1
   })
 }
+
+test "Q doesn't quit without the copy that it promised" with scenarios {
+  scenarios.run(main, autostart: false, () => {
+    program = start("a.stitch", " 0 stitches")
+    write_file("a.stitch", "somebody else's")
+    press(program, "fq", "Q quits and keeps a copy")
+    main_host().edit_disk(disk => disk.denied = ["rescued-1.stitch"])
+    expect quit(program, "Q") is none
+    expect screen(program).contains("No copy could be kept")
+
+    main_host().edit_disk(disk => disk.denied = [])
+    expect quit(program, "Q") == 1
+    expect quit(start("rescued-1.stitch", "2,400 stitches"), "q") == 0
+    expect read_file_bytes("rescued-2.stitch") is none
+  })
+}
