@@ -64,6 +64,8 @@ fn State.save(edit self, path: Path) {
 
 // A failure stays on the screen until a save succeeds.
 fn State.save_or_warn(edit self, path: Path) {
+  claim @is_saved() == (last State.save returned _)
+
   @app.warning.clear()
   @save(path) catch e {
     @app.warning = if e.reason is :changed {
@@ -95,6 +97,11 @@ fn print(current: Chart, path: Path, pdf_path: Path) -> Text {
 
 // Does the work that needs files, which the view leaves to this module.
 fn State.serve(edit self, path: Path, pdf_path: Path) {
+  // No key that's handled here quits before her chart is in its file, or in a copy.
+  claim before ui.quit() {
+    last State.save returned _ or last chart_file.rescue returned _
+  }
+
   if not @is_saved() and ui.every("save", save_interval) { @save_or_warn(path) }
   match @app.request.take() else return {
     :print => {
