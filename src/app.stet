@@ -16,7 +16,7 @@ pub type Screen =
   | totals(List<Item>)
 
 // What the user has asked for that needs files.
-pub type Request = print | quit | quit_anyway
+pub type Request = print | quit | quit_with_copy
 
 pub data App {
   editor: Editor,

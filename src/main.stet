@@ -43,8 +43,14 @@ const save_interval = 2s
 
 type Failure { message: LogLine }
 
-// `saved_revision` is the revision of the chart that the file holds.
-type State { app: App, file: ChartFile, saved_revision: Int = 0 }
+type State {
+  app: App,
+  file: ChartFile,
+  // The revision of the chart that the file holds.
+  saved_revision: Int = 0,
+  // Why the chart went to another file as the program was ending, and which.
+  rescued: Failure? = none,
+}
 
 fn State.is_saved(self) -> Bool { @saved_revision == @app.editor.history.revision }
 
@@ -71,8 +77,25 @@ fn State.save_or_warn(edit self, path: Path) {
     @app.warning = if e.reason is :changed {
       "Not saved: something else changed the file. Q quits and keeps a copy."
     } else {
-      "Not saved (Q quits anyway): {e.unquoted()}"
+      "Not saved (Q keeps a copy): {e.unquoted()}"
     }
+  }
+}
+
+// Fails if the chart can be neither saved nor copied.
+fn State.save_or_rescue(edit self, path: Path) {
+  claim if succeeds {
+    last State.save returned _ or last chart_file.rescue returned _
+  }
+
+  claim before chart_file.rescue(kept) { kept == old @app.editor.chart() }
+
+  @save(path) catch e {
+    name = chart_file.rescue(@app.editor.chart()) catch also {
+      fail Failure { message: "the latest changes are lost: {e}, and {also}" }
+    }
+
+    @rescued = Failure { message: "can't save the chart, so it's in {name}: {e}" }
   }
 }
 
@@ -113,7 +136,14 @@ fn State.serve(edit self, path: Path, pdf_path: Path) {
       @save_or_warn(path)
       if @is_saved() { ui.quit() }
     }
-    :quit_anyway => ui.quit()
+    :quit_with_copy => {
+      @save_or_rescue(path) catch _ {
+        @app.message = "No copy could be kept in this folder. Ctrl-C quits, and loses the changes."
+        return
+      }
+
+      ui.quit()
+    }
   }
 }
 
@@ -132,13 +162,8 @@ fn load(path: Path) -> State {
 
 // Saves what's left, however the program ended.
 fn finish(edit state: State, path: Path) {
-  state.save(path) catch e {
-    name = chart_file.rescue(state.app.editor.chart()) catch also {
-      fail Failure { message: "the latest changes are lost: {e}, and {also}" }
-    }
-
-    fail Failure { message: "can't save the chart, so it's in {name}: {e}" }
-  }
+  if state.rescued is none { state.save_or_rescue(path) }
+  if state.rescued is some(failure) { fail failure }
 }
 
 fn run(path: Path, pdf_path: Path) -> ui.Ending {

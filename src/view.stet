@@ -99,7 +99,7 @@ fn handle_key(edit state: App, event: Event) -> Bool {
     :char('?') => state.screen = :help
     :char('p') => state.request = :print
     :char('q') => state.request = :quit
-    :char('Q') => state.request = :quit_anyway
+    :char('Q') => state.request = :quit_with_copy
     else => return false
   }
 
