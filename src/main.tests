@@ -1,4 +1,5 @@
 // These tests run the real main on a simulated machine.
+import file_details
 import tasks
 import extra/tui
 import server/scenarios {
@@ -207,5 +208,21 @@ test "Q doesn't quit without the copy that it promised" with scenarios {
     expect quit(program, "Q") == 1
     expect quit(start("rescued-1.stitch", "2,400 stitches"), "q") == 0
     expect read_file_bytes("rescued-2.stitch") is none
+  })
+}
+
+fn link(at: Path, target: Path) {
+  main_host().edit_disk(disk => with Fs, Disk, FileInfo, FileControl = edit disk {
+    file_details.make_symlink(target, at) catch e { panic("{e}") }
+  })
+}
+
+test "the PDF doesn't take the name of a new chart through a link" with scenarios {
+  scenarios.run(main, autostart: false, () => {
+    link("out.pdf", "a.stitch")
+    program = start("a.stitch --pdf out.pdf", " 0 stitches")
+    press(program, "p", "Not printed")
+    expect quit(program, "fq") == 0
+    expect quit(start("a.stitch", "2,400 stitches"), "q") == 0
   })
 }
