@@ -226,3 +226,19 @@ test "the PDF doesn't take the name of a new chart through a link" with scenario
     expect quit(start("a.stitch", "2,400 stitches"), "q") == 0
   })
 }
+
+test "by whatever name the PDF leads to the chart, and new or not, it never takes its place"
+    with scenarios {
+  (chart_name, pdf_name) = (each("a.stitch", "first"), each("./a.stitch", "A.STITCH", "second"))
+  (keys, is_reopened) = (each("", " "), each(false, true))
+  scenarios.run(main, autostart: false, () => {
+    main_host().edit_disk(disk => disk.ignores_case = true)
+    link("first", "a.stitch")
+    link("second", "first")
+    if is_reopened { expect quit(start("a.stitch", " 0 stitches"), " uq") == 0 }
+    program = start("{chart_name} --pdf {pdf_name}", " 0 stitches")
+    press(program, "{keys}p", "Not printed: the PDF would replace a chart")
+    expect quit(program, "\x1b[Cfq") == 0
+    expect quit(start("a.stitch", "2,400 stitches"), "q") == 0
+  })
+}
