@@ -41,6 +41,9 @@ pub fn open(path: Path) -> (ChartFile, Chart) {
   (ChartFile { contents: Frozen.of(contents) }, opened)
 }
 
+// It's false for a new chart, until that has been saved.
+pub fn ChartFile.exists(self) -> Bool { @contents.bytes is not none }
+
 // Fails with :changed, and leaves the file alone, if anything else has written to it meanwhile.
 pub fn ChartFile.save(edit self, path: Path, current: Chart) {
   // It replaces only what was last read or written here, and succeeds only once it has.

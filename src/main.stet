@@ -46,8 +46,8 @@ type Failure { message: LogLine }
 type State {
   app: App,
   file: ChartFile,
-  // The revision of the chart that the file holds.
-  saved_revision: Int = 0,
+  // The revision of the chart that needs no saving, if there is one.
+  saved_revision: Int? = 0,
   // Why the chart went to another file as the program was ending, and which.
   rescued: Failure? = none,
 }
@@ -105,7 +105,7 @@ fn print(current: Chart, path: Path, pdf_path: Path) -> Text {
 
   made = printout.make(current)
   {
-    // A new chart has no file until it's changed, so its name is compared too.
+    // A chart that couldn't be saved may have no file, so its name is compared too.
     if io.is_within(pdf_path, path) or chart_file.is_chart(pdf_path) {
       return "Not printed: the PDF would replace a chart."
     }
@@ -128,7 +128,8 @@ fn State.serve(edit self, path: Path, pdf_path: Path) {
   if not @is_saved() and ui.every("save", save_interval) { @save_or_warn(path) }
   match @app.request.take() else return {
     :print => {
-      // This comes first, so that the chart's file is there to be recognized under any name.
+      // Even an untouched chart is saved first, so that its file can be recognized under any name.
+      if not @file.exists() { @saved_revision = none }
       @save_or_warn(path)
       @app.message = print(@app.editor.chart(), path, pdf_path)
     }
