@@ -25,6 +25,12 @@ spec fn ChartFile.owns(self, seen: Snapshot) -> Bool {
 // Reads the chart, or starts a new one if the file is missing.
 pub fn open(path: Path) -> (ChartFile, Chart) {
   claim never uses files except [file_changes.snapshot]
+
+  // Only what begins as a chart is read whole, since anything else may be of any size.
+  claim before file_changes.snapshot(from, _) {
+    last is_chart(from) returned true or last io.exists(from) returned false
+  }
+
   claim if succeeds {
     any file_changes.snapshot(from, _) returned seen {
       from == path and seen == result.0.contents.value and result.0.attempted is none
