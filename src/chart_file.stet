@@ -24,11 +24,11 @@ spec fn ChartFile.owns(self, seen: Snapshot) -> Bool {
 
 // Reads the chart, or starts a new one if the file is missing.
 pub fn open(path: Path) -> (ChartFile, Chart) {
-  claim never uses files except [file_changes.snapshot]
+  claim never uses files except [io.stat, is_chart, file_changes.snapshot]
 
   // Only what begins as a chart is read whole, since anything else may be of any size.
   claim before file_changes.snapshot(from, _) {
-    last is_chart(from) returned true or last io.exists(from) returned false
+    last is_chart(from) returned true or last io.stat(from) returned none
   }
 
   claim if succeeds {
@@ -37,6 +37,7 @@ pub fn open(path: Path) -> (ChartFile, Chart) {
     }
   }
 
+  if io.stat(path) is not none and not is_chart(path) { fail NotAChart {} }
   contents = file_changes.snapshot(path)
   opened = if contents.bytes is some(saved) {
     decode(saved) else fail NotAChart {}
