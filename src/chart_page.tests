@@ -4,7 +4,7 @@ import ./samples {
   Sketch, back, blue, chart_of, chart_with_threads, falling, full, half, pink, printed_as, red,
 }
 import ./setup { Printing, Scale }
-import ./stitcher { ChartLeaf, Worked, chart_leaves, squares_of }
+import ./stitcher { ChartLeaf, Worked, chart_leaves, grid_leaves, squares_of }
 import ./stitches { Stitch }
 
 fn worked(whole: Chart, stitch: Stitch) -> Worked {
@@ -232,4 +232,16 @@ test "arrows point to the middle of the chart, on the pages that have it" {
     expect tips.size == expected.size
     for index, tip in tips { expect distance(tip, expected[index]) < 3.5 }
   }
+}
+
+// Each full and half stitch can be read on some sheet, with nothing drawn over it.
+fn expect_legible(whole: Chart) {
+  legible = Set.of(grid_leaves(whole).flat_map(page => page.uncovered_squares()))
+  squares = whole.stitches().filter(stitch => stitch.place() is :square(_))
+  expect legible == Set.of(squares.map(stitch => worked(whole, stitch)))
+}
+
+test "a half stitch can be read where an outline runs across it, or along it" {
+  line = each(back((1, 1), (2, 2), blue), back((2, 1), (1, 2), blue))
+  expect_legible(chart_of(3, 3, [half(1, 1, pink), line]))
 }

@@ -31,11 +31,17 @@ fn read_key(all: [Leaf]) -> List<Entry> {
 pub data ChartLeaf { leaf: Leaf, key: List<Entry>, frame: Frame, named: Area, shown: Area }
 
 pub fn chart_leaves(whole: Chart) -> List<ChartLeaf> {
+  grid_leaves(whole).filter(page => page.leaf.label("Chart ") is not none)
+}
+
+// Every sheet whose heading names some of the chart's squares.
+pub fn grid_leaves(whole: Chart) -> List<ChartLeaf> {
   all = printed(whole)
   key = read_key(all)
   all.filter_map(leaf => {
+    heading = try leaf.labels.first_where(label => label.text.contains(": columns "))
     [_, _, left, right, top, bottom] =
-      numbers_in(try leaf.label("Chart ")?.text) else panic("a heading has six numbers")
+      numbers_in(heading.text) else panic("a heading has six numbers")
 
     [frame] = leaf.boxes else panic("a chart's page has one frame")
     lines = leaf.strokes.filter(stroke => stroke.is_grid_line())
@@ -120,7 +126,7 @@ pub fn ChartLeaf.is_tag(self, stamp: Stamp) -> Bool {
 pub fn ChartLeaf.squares(self) -> List<Worked> {
   var slants = Map<Point, Slant>()
   for line in @leaf.strokes {
-    if line.is_grid_line() or line.thickness > 1.25 or not @frame.has(line.from) { continue }
+    if not @is_slant(line) { continue }
     if @square_at(line.from) != @square_at(line.to) { panic("a half stitch leaves its square") }
     is_falling = (line.from.0 < line.to.0) == (line.from.1 < line.to.1)
     if line.ink.color == black {
@@ -152,6 +158,35 @@ pub fn ChartLeaf.squares(self) -> List<Worked> {
 
   if not slants.is_empty() { panic("a half stitch has no symbol") }
   found
+}
+
+// The full and half stitches whose symbols and slants no backstitch or tag reaches.
+pub fn ChartLeaf.uncovered_squares(self) -> List<Worked> {
+  thick = @leaf.strokes.filter(line => line.thickness > 1.25)
+  var covered = Set<Point>()
+  for stamp in @leaf.stamps.filter(each => not @is_tag(each)) {
+    // A symbol is within 0.46 of its size from its center.
+    if thick.any(line => line.reaches(stamp.center, 0.46 * stamp.size)) {
+      covered.add(@square_at(stamp.center))
+    }
+  }
+
+  for slant in @leaf.strokes.filter(line => @is_slant(line)) {
+    middle = ((slant.from.0 + slant.to.0) / 2.0, (slant.from.1 + slant.to.1) / 2.0)
+    if thick.any(line => line.reaches(middle, distance(slant.from, middle))) {
+      covered.add(@square_at(middle))
+    }
+  }
+
+  @squares().filter(each => each.shape is :full(at) | :half(at, _) and not covered.has(at))
+}
+
+fn Stroke.reaches(self, center: Spot, radius: F64) -> Bool {
+  Stroke { ..self, thickness: @thickness + 2.0 * radius }.covers(center)
+}
+
+fn ChartLeaf.is_slant(self, line: Stroke) -> Bool {
+  not line.is_grid_line() and line.thickness <= 1.25 and @frame.has(line.from)
 }
 
 // The colored middle of each thick line, which is drawn over its black edge.
