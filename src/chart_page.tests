@@ -245,3 +245,17 @@ test "a half stitch can be read where an outline runs across it, or along it" {
   line = each(back((1, 1), (2, 2), blue), back((2, 1), (1, 2), blue))
   expect_legible(chart_of(3, 3, [half(1, 1, pink), line]))
 }
+
+test "any full and half stitches can be read, whatever outlines run over them" (
+  sketches: Sketches,
+  printing: Printing,
+) {
+  expect_legible(at_the_seams(sketches, printing))
+}
+
+test "a stitch can be read with any one backstitch near it" {
+  (from, to) = (each(0..16), each(0..16))
+  if from >= to { return }
+  under = each(full(1, 1, pink), half(1, 1, pink), falling(1, 1, pink))
+  expect_legible(chart_of(3, 3, [under, back((from % 4, from / 4), (to % 4, to / 4), red)]))
+}
