@@ -29,4 +29,5 @@
 - Undo goes back to when the file was opened.
 - A page has 50 by 60 squares of its own, or 30 by 40 in large print. It repeats the overlap from the pages to its left and above. A backstitch is counted on the page that has its middle.
 - On paper, each line of backstitch that's connected on that page has a tag with its symbol. The tag goes where the line's first stitch has the most room from other tags and half stitches' symbols, so it can still cover one where several outlines crowd a square.
+- A line or a tag can hide the symbol under it. So where a full or half stitch touches the box around a backstitch, that page is followed by a copy with no backstitch, which counts no stitches.
 - The PDF has only Western European characters. Any other in a title or a thread's name prints as ?.

@@ -54,7 +54,7 @@ fn square_size(of: Setup) -> F64 {
   min(min(wide, tall), largest_square)
 }
 
-// `outline` has all of the chart's backstitches, in reading order.
+// `outline` has the backstitches to draw, in reading order. They may be on any page.
 pub fn draw(edit sheet: Sheet, whole: Chart, page: Page, outline: [(Segment, Symbol)]) {
   proved require pages.is_page_sized(page.shown, whole.setup)
 
@@ -82,6 +82,21 @@ pub fn draw(edit sheet: Sheet, whole: Chart, page: Page, outline: [(Segment, Sym
   }
 
   draw_outline(edit sheet, grid, whole.setup, outline, crowd)
+}
+
+// Whether a backstitch or its tag could be drawn over a full or half stitch in this area. Both stay
+// within the squares that touch the box around the backstitch.
+pub fn may_cover(whole: Chart, area: Area, outline: [(Segment, Symbol)]) -> Bool {
+  for (line, _) in outline {
+    (first, last) = (min(line.from.x, line.to.x), max(line.from.x, line.to.x))
+    for y in max(line.from.y - 1, area.top)..min(line.to.y + 1, area.bottom) {
+      for x in max(first - 1, area.left)..min(last + 1, area.right) {
+        if whole.at(:square(Point { x, y })) is not none { return true }
+      }
+    }
+  }
+
+  false
 }
 
 // Draws the lines of the grid whose numbers are multiples of `step`.

@@ -33,14 +33,28 @@ fn chart_sheets(whole: Chart, parts: [Page]) -> List<Sheet> {
     })
     .sorted_by(((line, _)) => (line.from.y, line.from.x, line.to.y, line.to.x))
 
-  List.filled_by(parts.size, at => {
-    (page, own) = (parts[at], parts[at].own)
+  var all = List<Sheet>()
+  for at, page in parts {
+    own = page.own
     squares = "columns {own.left + 1}–{own.right}, rows {own.top + 1}–{own.bottom}"
     var sheet = headed(whole.setup, "Chart {at + 1} of {parts.size}: {squares}")
     chart_page.draw(edit sheet, whole, page, outline)
     footer(edit sheet, [count_note(page), continuation(at, page, whole.setup)])
-    sheet
-  })
+    all.push(sheet)
+
+    // A square has no room for both a symbol and a line across it.
+    if chart_page.may_cover(whole, page.shown, outline) {
+      var bare =
+        headed(whole.setup, "Under the backstitch of chart {at + 1} of {parts.size}: {squares}")
+      chart_page.draw(edit bare, whole, page, [])
+      footer(edit bare, [
+        "These are the full and half stitches of the page before, and are counted there.",
+      ])
+      all.push(bare)
+    }
+  }
+
+  all
 }
 
 fn count_note(page: Page) -> Text {

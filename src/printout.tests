@@ -97,6 +97,22 @@ test "the pages come in order, and each names the charts to its right and below 
   expect all.all(leaf => leaf.words_at(44.0) == "Sampler")
 }
 
+test "only a page whose backstitch is at its stitches is printed again without it, and uncounted" {
+  crossed: List<Stitch> = [full(60, 1, red), back((60, 1), (61, 2), blue)]
+  apart: List<Stitch> = [full(1, 1, red), back((3, 1), (4, 2), blue)]
+  made = chart_of(101, 9, crossed + apart)
+  all = printed(made)
+  expect make(made).page_count == all.size
+  expect all[3..].map(leaf => leaf.words_at(60.0)) == [
+    "Chart 1 of 3: columns 1–50, rows 1–9",
+    "Chart 2 of 3: columns 51–100, rows 1–9",
+    "Under the backstitch of chart 2 of 3: columns 51–100, rows 1–9",
+    "Chart 3 of 3: columns 101–101, rows 1–9",
+  ]
+
+  expect not all[5].labels.any(label => label.text.contains(" on this page."))
+}
+
 fn corners(area: Frame) -> List<Spot> { [(area.left, area.top), (area.right, area.bottom)] }
 
 test "nothing is printed within a third of an inch of the paper's edge" {

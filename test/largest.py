@@ -53,7 +53,7 @@ first.press(f"a335\rb {RIGHT} x{DOWN * 8} ", "998,002 stitches")
 first.press("l", "Lone stitch 1 of 2")
 first.press("\r", "Lone stitch 1 of 1")
 first.press("qt", "Fabric to buy")
-first.press("qp", "Printed 343 pages")
+first.press("qp", "Printed 344 pages")
 first.quit()
 
 second = Program()
@@ -66,7 +66,7 @@ streams = re.finditer(r"/Length (\d+) >>\nstream\n", pdf)
 sheets = [pdf[found.end() : found.end() + int(found[1])] for found in streams]
 charts = [sheet for sheet in sheets if "(Chart " in sheet]
 counts = [int(re.search(r"\(([\d,]+) stitch", sheet)[1].replace(",", "")) for sheet in charts]
-assert len(charts) == 20 * 17
+assert len(charts) == 20 * 17 and pdf.count("(Under the backstitch") == 1
 assert sum(counts) == SIDE * SIDE + 1 and "(998,002 stitches in all)" in pdf
 
 # Each seam repeats three columns or rows, and the backstitch has one tag.
