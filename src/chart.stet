@@ -45,6 +45,11 @@ pub fn Chart.stitches(self) -> List<Stitch> {
     }
   }
 
+  // And this spells out "in the key" without `has`.
+  claim every stitch in result {
+    any thread in @setup.palette.threads { thread.symbol == stitch.thread }
+  }
+
   @by_place.values()
 }
 

@@ -57,7 +57,9 @@ fn State.is_saved(self) -> Bool { @saved_revision == @app.editor.history.revisio
 fn State.save(edit self, path: Path) {
   // The chart counts as saved only once it has been.
   claim succeeds == @is_saved()
-  claim if succeeds and not (old self).is_saved() {
+
+  // This spells out "had changes" without `is_saved`, which the code relies on too.
+  claim if succeeds and old @saved_revision != old @app.editor.history.revision {
     any ChartFile.save(_, target, saved) returned _ {
       target == path and saved == @app.editor.chart()
     }

@@ -47,7 +47,8 @@ pub fn Palette.add(edit self, floss: Floss) -> Symbol {
 
   // It's refused only for a floss that's there already, or when every symbol is taken.
   claim if fails {
-    @threads.any(thread => thread.floss.code == floss.code) or every symbol: Symbol { @has(symbol) }
+    @threads.any(thread => thread.floss.code == floss.code)
+      or every symbol: Symbol { @threads.any(thread => thread.symbol == symbol) }
   }
 
   if @threads.any(thread => thread.floss.code == floss.code) { fail Refusal.already_there }
