@@ -1,9 +1,12 @@
 # Notes
 
 ## Open questions
-- **How is the carry distance measured?** The spec doesn't say. It's the straight line, in squares, between the nearest holes of two stitches, since that's where the thread runs. Stitches that touch, even at a corner, are 0 apart, and a carry of 3 crosses three bare squares. A half stitch is measured from any corner of its square, and a backstitch from its two ends.
-- **Does a backstitch count as a "stitch of its color"?** Here it does. It keeps a cross from being lone, and it can be lone itself.
+- **How is the carry distance measured?** The spec doesn't say. It's the straight line, in squares, between the nearest holes of two stitches, since that's where the thread runs. Stitches that touch, even at a corner, are 0 apart, and a carry of 3 crosses three bare squares. A half stitch is measured from any corner of its square, and a backstitch from its two ends. So a cross can be lone though a long backstitch of its color passes over it.
+- **Does a backstitch count as a "stitch of its color"?** Here it does. It keeps a cross from being lone, and it can be lone itself. Its color is also offered for a lone cross, which saves no thread start if the two are worked in different numbers of strands, as they are at first. The alternative is to offer only colors from stitches with as many strands.
 - **What's offered for a lone stitch that has no neighbor?** If no stitch of any color is within the carry distance, no change of color would save a thread start. The program says so, and she can erase the stitch or keep it.
+- **Must backstitch be readable without color?** A line has its thread's color and a tag. Where four or more threads outline one square, a tag can cover another, and a tag where two lines run close is on both. A sheet for each outline thread would settle that, at a cost in paper.
+- **Should Enter draw?** It does, as Space does. So one Enter too many at the end of the lone stitches puts the needle's thread over the stitch that she has just changed, until she undoes it. The alternative is for only Space to draw.
+- **Does the PDF need other alphabets?** A code or a name in one prints as question marks, with no warning, so she may be unable to shop from the list. Printing them would take an embedded font.
 
 ## Rules that must always hold
 1. No two of my threads share a symbol.
@@ -28,6 +31,6 @@
 - Printing replaces the file that has the PDF's name, unless that's a chart or has the open chart's name. A new chart gets its file when it's first changed or printed.
 - Undo goes back to when the file was opened.
 - A page has 50 by 60 squares of its own, or 30 by 40 in large print. It repeats the overlap from the pages to its left and above. A backstitch is counted on the page that has its middle.
-- On paper, each line of backstitch that's connected on that page has a tag with its symbol. The tag goes where the line's first stitch has the most room from other tags and half stitches' symbols, so it can still cover one where several outlines crowd a square.
+- On paper, each line of backstitch that's connected on that page has a tag with its symbol. The tag goes where the line's first stitch has the most room from other tags and half stitches' symbols, but it can cover one where several outlines crowd a square.
 - A line or a tag can hide the symbol under it. So where a full or half stitch touches the box around a backstitch, that page is followed by a copy with no backstitch, which counts no stitches.
 - The PDF has only Western European characters. Any other in a title or a thread's name prints as ?.
