@@ -82,6 +82,10 @@ pub fn ChartFile.save(edit self, path: Path, current: Chart) {
 // Saves a chart that couldn't go in its own file, under a new name in the working folder, and
 // returns that name.
 pub fn rescue(current: Chart) -> Text {
+  claim if succeeds {
+    any io.save_new(_, written, _) returned _ { written == encode(current) }
+  }
+
   encoded = encode(current)
   var number = 0
   loop {

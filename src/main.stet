@@ -36,6 +36,9 @@ claim never uses files except [
 claim never uses file_changes.Snapshot.replace_if_unchanged except [ChartFile.save]
 claim never uses io.save except [print]
 
+// Keys quit in only one place, which keeps her chart first.
+claim never uses ui.quit except [State.serve]
+
 // How long the program has to finish after a signal such as SIGTERM.
 const time_to_stop = 5s
 
