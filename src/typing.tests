@@ -3,6 +3,7 @@ import extra/term_ui as ui
 import extra/tui { Frame }
 import ./app { App }
 import ./chart { Chart }
+import ./setup
 import ./view
 
 pub const up = "\x1b[A"
@@ -19,6 +20,9 @@ pub data Sitting { state: App, session: ui.Session }
 pub fn Sitting.new(start: Chart, size: (Int, Int) = (80, 24)) -> Sitting {
   Sitting { state: App(start), session: ui.Session.new(size) }
 }
+
+// Starts on a new chart, as the program does. Its one thread is DMC 321, with the first symbol.
+pub fn new_chart() -> Sitting { Sitting(Chart(setup.starting())) }
 
 pub fn Sitting.frame(edit self) -> Frame {
   @session.render((edit provider) => with ui.View = edit provider { view.show(edit @state) })

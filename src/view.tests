@@ -1,7 +1,7 @@
 import extra/tui { Run }
 import ./printout
-import ./samples { back, blue, chart_of, full, red }
-import ./typing { Sitting, delete, down, escape, far_right, left, right, up }
+import ./samples { back, blue, chart_of, full, pink, red }
+import ./typing { Sitting, delete, down, escape, far_right, left, new_chart, right, up }
 
 test "stitches are drawn with their threads' symbols" {
   var sitting = Sitting(chart_of(4, 2, []))
@@ -60,6 +60,24 @@ test "the last corner of the largest chart can be reached and outlined" {
   expect sitting.press("b{far_right.repeat(100)} {down} {left}")
     .contains("Corner 998 across, 1 down")
   expect sitting.chart().stitches() == [back((999, 0), (999, 1), red)]
+}
+
+test "an Enter too many after the last lone stitch changes nothing" {
+  var sitting = new_chart()
+  _ = sitting.press("fa335\r l\r\r\r")
+  expect sitting.chart().stitches().count(stitch => stitch.thread == red) == 2400
+  expect sitting.press("l").contains("No lone stitches")
+
+  _ = sitting.press("u")
+  expect sitting.chart().stitches().filter(stitch => stitch.thread != red) == [full(0, 0, pink)]
+}
+
+test "Enter neither starts nor ends a line of backstitch" {
+  var sitting = new_chart()
+  expect sitting.press("b\r{right}{right}\r").contains(" 0 stitches")
+  expect sitting.press(" {right}{right}\r").contains(" 0 stitches")
+  _ = sitting.press(" ")
+  expect sitting.chart().stitches() == [back((2, 0), (3, 0), red), back((3, 0), (4, 0), red)]
 }
 
 test "t shows the totals and what to buy" {
