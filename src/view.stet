@@ -55,6 +55,10 @@ pub fn show(edit state: App) {
 
 // Returns false for a key that means nothing here.
 fn handle_key(edit state: App, event: Event) -> Bool {
+  // Enter closes the dialogs and the lone stitches, so one too many lands here. It leaves the
+  // chart, its history and any line that she's drawing as they were.
+  claim if event is :key(:enter, _) { identical(state.editor, old state.editor) }
+
   :key(key, mods) = event else return false
   if mods.has_ctrl or mods.has_alt { return false }
 

@@ -145,3 +145,18 @@ test "whatever she presses, the screen goes on saying that the chart isn't saved
     expect screen.contains(sitting.state.warning) and screen.contains(sitting.state.message)
   }
 }
+
+test "whatever she has pressed, and with any tool, Enter changes nothing while she's drawing" (
+  choices: Choices,
+) {
+  var sitting = Sitting(chart_of(6, 4, [full(0, 0, blue), full(1, 0, pink)]), (60, 16))
+  _ = sitting.press(each("x", "/", "\\", "e", "b", "b {right}"))
+  for choice in choices {
+    _ = sitting.press(some_keys[choice % some_keys.size])
+    if sitting.state.screen is not :drawing { continue }
+    (before, anchor) = (copy sitting.chart(), sitting.state.editor.anchor)
+    _ = sitting.press("\r")
+    expect sitting.chart() == before and sitting.state.editor.anchor == anchor
+    expect sitting.state.screen is :drawing
+  }
+}
