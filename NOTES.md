@@ -5,7 +5,6 @@
 - **Does a backstitch count as a "stitch of its color"?** Here it does. It keeps a cross from being lone, and it can be lone itself. Its color is also offered for a lone cross, which saves no thread start if the two are worked in different numbers of strands, as they are at first. The alternative is to offer only colors from stitches with as many strands.
 - **What's offered for a lone stitch that has no neighbor?** If no stitch of any color is within the carry distance, no change of color would save a thread start. The program says so, and she can erase the stitch or keep it.
 - **Must backstitch be readable without color?** A line has its thread's color and a tag. Where four or more threads outline one square, a tag can cover another, and a tag where two lines run close is on both. A sheet for each outline thread would settle that, at a cost in paper.
-- **Should Enter draw?** It does, as Space does. So one Enter too many at the end of the lone stitches puts the needle's thread over the stitch that she has just changed, until she undoes it. The alternative is for only Space to draw.
 - **Does the PDF need other alphabets?** A code or a name in one prints as question marks, with no warning, so she may be unable to shop from the list. Printing them would take an embedded font.
 
 ## Rules that must always hold
@@ -18,6 +17,7 @@
 7. I don't lose work: any change can be undone, and saving never overwrites a file that isn't the chart I opened.
 8. The paper shows my chart: each stitch in its place, with its slant and the symbol that the key gives its thread.
 9. A chart that I open later has the symbols of the pages that I've already printed.
+10. Enter never changes my chart while I'm drawing.
 
 ## Other rules
 - A side of a chart has at most 999 squares, and a chart at most 72 threads, since that's how many symbols there are.

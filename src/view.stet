@@ -69,7 +69,7 @@ fn handle_key(edit state: App, event: Event) -> Bool {
     :right => state.editor.move(stride, 0)
     :up => state.editor.move(0, -stride)
     :down => state.editor.move(0, stride)
-    :char(' ') | :enter => state.editor.press()
+    :char(' ') => state.editor.press()
     :delete | :backspace => state.editor.erase()
     :escape => state.editor.lift()
     :char('x') => state.editor.choose_tool(:full)
