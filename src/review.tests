@@ -1,5 +1,5 @@
 import ./samples { back, blue, chart_of, full, half, pink, red }
-import ./typing { Sitting, delete, down, escape, right, up }
+import ./typing { Sitting, clear, delete, down, escape, left, new_chart, right, up }
 
 // A pink speck between red and blue, and a pink half stitch far from everything.
 fn speckled() -> Sitting {
@@ -61,4 +61,54 @@ test "a lone backstitch on the chart's edge keeps its shape" {
   expect sitting.press("l").contains("From 2, 0 to 2, 1")
   _ = sitting.press("\r")
   expect sitting.chart().stitches().last() == back((2, 0), (2, 1), red)
+}
+
+// The codes of the threads that the screen offers, from the top down.
+fn offered(screen: Str) -> List<Text> {
+  (_, some(rest)) = screen.cut_text("Change it to:") else return []
+  rest.split_text("DMC ").map(after => "DMC {after.cut(' ').0}")[1..]
+}
+
+fn with_back_strands(count: Int) -> Text { "s{down.repeat(7)}{clear}{count}\r" }
+
+// A red outline from (0, 0) to (2, 0), and a rose stitch made with this tool at column 2, row 2.
+fn rose_by_an_outline(tool: Str) -> Sitting {
+  var sitting = new_chart()
+  _ = sitting.press("b {right}{right} a335\r{tool}{left}{down} ")
+  sitting
+}
+
+test "an outline's color is offered for a lone cross only if it has as many strands" {
+  var sitting = rose_by_an_outline(each("x", "/", "\\"))
+  screen = sitting.press("a310\rx{right}{right} {right} l")
+  expect screen.contains("Lone stitch 1 of 1") and screen.contains("Column 2, row 2")
+  expect offered(screen) == ["DMC 310"]
+  expect offered(sitting.press("q{with_back_strands(2)}l")) == ["DMC 321", "DMC 310"]
+}
+
+test "a cross with only a thinner outline near it has no offer, and can be erased" {
+  var sitting = rose_by_an_outline("x")
+  before = copy sitting.chart()
+  screen = sitting.press("l")
+  expect screen.contains("Lone stitch 1 of 1") and offered(screen).is_empty()
+  expect screen.contains("No other color has a") and screen.contains("2-strand stitch in reach")
+  expect sitting.press("\r") == screen and sitting.chart() == before
+
+  _ = sitting.press(delete)
+  expect sitting.chart().stitches() == [back((0, 0), (1, 0), red), back((1, 0), (2, 0), red)]
+
+  // A stitch of its own color keeps a cross from being lone, in any strands.
+  expect sitting.press("1 l").contains("No lone stitches")
+  expect sitting.chart().stitches().last() == full(1, 1, red)
+}
+
+test "a lone backstitch isn't offered the color of thicker crosses" {
+  var sitting = new_chart()
+  alone = sitting.press("fa310\rb{right}{down} {right} l")
+  expect alone.contains("Lone stitch 1 of 1") and offered(alone).is_empty()
+  expect alone.contains("1-strand stitch in reach")
+
+  screen = sitting.press("qa335\r{right}{right} {right}{right} l")
+  expect screen.contains("Lone stitch 1 of 1") and screen.contains("From 1, 1 to 2, 1")
+  expect offered(screen) == ["DMC 335"]
 }
