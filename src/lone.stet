@@ -1,6 +1,5 @@
 // Finds the stitches that would need a thread start of their own, and colors that would save it.
-import ./palette { Palette }
-import ./setup { Carry }
+import ./setup { Carry, Fabric, Setup }
 import ./stitches { Point, Stitch, max_side }
 import ./symbols { Symbol }
 
@@ -58,31 +57,40 @@ pub fn find(all: [Stitch], carry: Carry) -> List<Size> {
 }
 
 // Returns the threads that could take over the stitch at this position, the most similar first.
-pub fn offers(all: [Stitch], at: Size, threads: Palette, carry: Carry) -> List<Symbol> {
+pub fn offers(all: [Stitch], at: Size, of: Setup) -> List<Symbol> {
   require at < all.size
   claim every thread in result {
-    thread != all[at].thread and has_neighbor(all, at, thread, carry)
+    thread != all[at].thread and can_share_needle(all, at, thread, of)
   }
 
   claim every thread: Symbol {
-    if thread != all[at].thread and has_neighbor(all, at, thread, carry) { result.has(thread) }
+    if thread != all[at].thread and can_share_needle(all, at, thread, of) { result.has(thread) }
   }
 
   var nearby = List<Symbol>()
   for other in all {
-    if other.thread != all[at].thread and are_in_reach(all[at], other, carry) {
+    if other.thread != all[at].thread and are_in_reach(all[at], other, of.carry) {
       nearby.push_unique(other.thread)
     }
   }
 
-  color = threads.floss(all[at].thread).color
-  nearby.sorted_by(thread => color.difference(threads.floss(thread).color))
+  color = of.palette.floss(all[at].thread).color
+  nearby.sorted_by(thread => color.difference(of.palette.floss(thread).color))
 }
 
-spec fn has_neighbor(all: [Stitch], at: Int, thread: Symbol, carry: Int) -> Bool {
+// Whether a needle that's threaded with this thread for another stitch could work this one too.
+spec fn can_share_needle(all: [Stitch], at: Int, thread: Symbol, of: Setup) -> Bool {
   any other in 0..all.size {
-    all[other].thread == thread and can_carry(all[at], all[other], carry)
+    other != at
+      and all[other].thread == thread
+      and have_equal_strands(all[at], all[other], of.fabric)
+      and can_carry(all[at], all[other], of.carry)
   }
+}
+
+// Backstitch has its own number of strands, and full and half stitches share the other.
+spec fn have_equal_strands(a: Stitch, b: Stitch, fabric: Fabric) -> Bool {
+  (a.shape is :back(_)) == (b.shape is :back(_)) or fabric.strands == fabric.back_strands
 }
 
 // Taking an offer for a lone stitch saves its thread start, and doesn't cost one anywhere else.
@@ -91,15 +99,23 @@ pub proof fn an_offer_helps(
   after: [Stitch],
   at: Size,
   thread: Symbol,
-  carry: Carry,
+  of: Setup,
 ) {
-  require at < before.size and is_lone(before, at, carry)
-  require thread != before[at].thread and has_neighbor(before, at, thread, carry)
+  require at < before.size and is_lone(before, at, of.carry)
+  require thread != before[at].thread and can_share_needle(before, at, thread, of)
   require after.size == before.size and after[at] == Stitch { ..before[at], thread }
   require every other in 0..before.size { other == at or after[other] == before[other] }
-  claim not is_lone(after, at, carry)
+  claim not is_lone(after, at, of.carry)
   claim every other in 0..after.size {
-    if is_lone(after, other, carry) { is_lone(before, other, carry) }
+    if is_lone(after, other, of.carry) { is_lone(before, other, of.carry) }
+  }
+
+  // She threads no needle for just that stitch, or for any other that needed none before.
+  claim can_share_needle(after, at, after[at].thread, of)
+  claim every other in 0..after.size {
+    if can_share_needle(before, other, before[other].thread, of) {
+      can_share_needle(after, other, after[other].thread, of)
+    }
   }
 }
 

@@ -1,6 +1,6 @@
 import ./chart { Chart }
 import ./samples { Sketch, back, blue, chart_of, full, half, pink, red }
-import ./setup { Setup }
+import ./setup { Strands }
 import ./typing { Sitting, down, right }
 
 test "a carry crosses as many bare squares as it says, and no more" {
@@ -30,7 +30,7 @@ test "the edges of the largest chart are searched" {
 }
 
 fn offers_for_first(all: [Stitch], carry: Carry) -> List<Symbol> {
-  offers(all, 0, chart_of(9, 9, []).setup.palette, carry)
+  offers(all, 0, Setup { ..chart_of(9, 9, []).setup, carry })
 }
 
 test "the most similar neighbor is offered first, and only those in reach" {
@@ -70,23 +70,37 @@ fn neighbors(whole: Chart, stitch: Stitch) -> Set<Symbol> {
   Set.of(near.map(other => other.thread))
 }
 
+fn strands_of(whole: Chart, stitch: Stitch) -> Int {
+  if stitch.kind() is :back { whole.setup.fabric.back_strands } else { whole.setup.fabric.strands }
+}
+
+// The threads of the other stitches that are in reach, and are worked in as many strands.
+fn needles_near(whole: Chart, stitch: Stitch) -> Set<Symbol> {
+  near = whole.stitches()
+    .filter(other => other != stitch and are_close(stitch, other, whole.setup.carry))
+    .filter(other => strands_of(whole, other) == strands_of(whole, stitch))
+  Set.of(near.map(other => other.thread))
+}
+
 fn lone_in(whole: Chart) -> Set<Stitch> {
   Set.of(whole.stitches().filter(stitch => not neighbors(whole, stitch).has(stitch.thread)))
 }
 
-fn carrying(sketches: [Sketch], carry: Carry) -> Chart {
+fn carrying(sketches: [Sketch], carry: Carry, strands: (Strands, Strands)) -> Chart {
   var made = chart_of(9, 9, sketches.map(sketch => sketch.stitch()))
-  _ = made.apply(:set_up(Setup { ..made.setup, carry }))
+  fabric = Fabric { strands: strands.0, back_strands: strands.1 }
+  _ = made.apply(:set_up(Setup { ..made.setup, carry, fabric }))
   made
 }
 
 type Sketches = List<Sketch> where it.size <= 10
 
-test "l shows each lone stitch once, with the colors within her carry" (
+test "l shows each lone stitch once, with the colors within her carry in as many strands" (
   sketches: Sketches,
   carry: Short,
+  strands: (Strands, Strands),
 ) {
-  made = carrying(sketches, carry)
+  made = carrying(sketches, carry, strands)
   var sitting = Sitting(made), screen = sitting.press("l"), left = lone_in(made)
   count = left.size
   expect screen.contains("No lone stitches") == (count == 0)
@@ -95,7 +109,7 @@ test "l shows each lone stitch once, with the colors within her carry" (
     expect screen.contains("Lone stitch {number} of {count}")
     expect left.swap_remove(found.stitch())
     expect found.places() == Set.of(lone_in(made).map(stitch => stitch.place()))
-    expect Set.of(found.offers) == neighbors(made, found.stitch())
+    expect Set.of(found.offers) == needles_near(made, found.stitch())
     screen = sitting.press(right)
   }
 
@@ -105,10 +119,11 @@ test "l shows each lone stitch once, with the colors within her carry" (
 test "taking an offer recolors just that stitch, and saves its thread start" (
   sketches: Sketches,
   carry: Short,
+  strands: (Strands, Strands),
   steps: Short,
   choice: Short,
 ) {
-  var sitting = Sitting(carrying(sketches, carry))
+  var sitting = Sitting(carrying(sketches, carry, strands))
   _ = sitting.press("l{right.repeat(steps)}{down.repeat(choice)}")
 
   // Each offer leaves fewer lone stitches, so this ends.
@@ -120,5 +135,6 @@ test "taking an offer recolors just that stitch, and saves its thread start" (
     expect Set.of(sitting.chart().stitches())
       == Set.of(before.stitches().map(each => if each == stitch { recolored } else { each }))
     expect lone_in(before).has_all(lone_in(sitting.chart())) and lone_in(before).has(stitch)
+    expect needles_near(sitting.chart(), recolored).has(thread)
   }
 }

@@ -51,8 +51,7 @@ pub fn Review.stitch(self) -> Stitch { @findings.all[@findings.positions[@curren
 // Moves to this lone stitch, counting around the ends, and takes the cursor there.
 pub fn Review.go_to(edit self, number: Int, edit current: Editor) {
   @current = number.floor_mod(@count())
-  setup = current.setup()
-  @offers = lone.offers(@findings.all, @findings.positions[@current], setup.palette, setup.carry)
+  @offers = lone.offers(@findings.all, @findings.positions[@current], current.setup())
   @choice = 0
   current.jump_to(@stitch().place().start())
 }
