@@ -2,7 +2,6 @@
 
 ## Open questions
 - **How is the carry distance measured?** The spec doesn't say. It's the straight line, in squares, between the nearest holes of two stitches, since that's where the thread runs. Stitches that touch, even at a corner, are 0 apart, and a carry of 3 crosses three bare squares. A half stitch is measured from any corner of its square, and a backstitch from its two ends. So a cross can be lone though a long backstitch of its color passes over it.
-- **Does a backstitch count as a "stitch of its color"?** Here it does. It keeps a cross from being lone, and it can be lone itself. Its color is also offered for a lone cross, which saves no thread start if the two are worked in different numbers of strands, as they are at first. The alternative is to offer only colors from stitches with as many strands.
 - **What's offered for a lone stitch that has no neighbor?** If no stitch of any color is within the carry distance, no change of color would save a thread start. The program says so, and she can erase the stitch or keep it.
 - **Must backstitch be readable without color?** A line has its thread's color and a tag. Where four or more threads outline one square, a tag can cover another, and a tag where two lines run close is on both. A sheet for each outline thread would settle that, at a cost in paper.
 - **Does the PDF need other alphabets?** A code or a name in one prints as question marks, with no warning, so she may be unable to shop from the list. Printing them would take an embedded font.
@@ -11,7 +10,7 @@
 1. No two of my threads share a symbol.
 2. Each of my stitches is counted exactly once, in the key and across the pages, even where pages overlap.
 3. A stitch is called lone only when no other stitch of its color is within the distance that I'll carry thread, and no such stitch is missed.
-4. A color that I'm offered for a lone stitch really saves the thread start.
+4. A color that I'm offered for a lone stitch really saves the thread start: it has a stitch in reach that's worked in as many strands. No such color is left out.
 5. Every square of my chart is printed on some page.
 6. The shopping list never has less thread than the estimate calls for.
 7. I don't lose work: any change can be undone, and saving never overwrites a file that isn't the chart I opened.
@@ -25,7 +24,8 @@
 - A line of backstitch is one stitch from each grid corner that it passes through to the next. Drawing over one replaces it.
 - A thread keeps its symbol for as long as it's in the chart, even if its color is changed. It can be removed only when it has no stitches.
 - A chart grows and shrinks at its right and bottom edges, and can't shrink past a stitch.
-- The colors offered for a lone stitch are those of the stitches within the carry distance, the most similar first. The carry is 3 squares until she sets it, and at most 20.
+- Any stitch of its color in reach, of any kind and in any strands, keeps a stitch from being lone. A backstitch can be lone too. The carry is 3 squares until she sets it, and at most 20.
+- The colors offered for a lone stitch come with the most similar first. Full and half stitches go by Strands, and backstitch by Back strands, as they're set now.
 - The thread estimate is the length of each stitch on the front and the back, times its strands, plus 50% for starts, ends and carries. A skein is 8 m of six strands. Fabric has a margin of 3 inches on each side. A thread with no stitches isn't in the key or the shopping list.
 - The chart is saved every two seconds while it has changes, and at the end. If saving fails, or something else has changed the file, the screen says so and `q` doesn't quit. `Q`, Ctrl-C or a signal then puts the chart in a new file, rescued-N.stitch in the working folder, and the program fails with a message. If that can't be written either, `Q` says so and doesn't quit, but Ctrl-C or a signal loses the changes.
 - Printing replaces the file that has the PDF's name, unless that's a chart or has the open chart's name. A new chart gets its file when it's first changed or printed.

@@ -67,8 +67,10 @@ pub fn offers(all: [Stitch], at: Size, of: Setup) -> List<Symbol> {
     if thread != all[at].thread and can_share_needle(all, at, thread, of) { result.has(thread) }
   }
 
+  strands = of.fabric.strands_for(all[at].kind())
   var nearby = List<Symbol>()
   for other in all {
+    if of.fabric.strands_for(other.kind()) != strands { continue }
     if other.thread != all[at].thread and are_in_reach(all[at], other, of.carry) {
       nearby.push_unique(other.thread)
     }

@@ -44,7 +44,7 @@ test "the color that's highlighted is the one that Enter takes" {
 
 test "a stitch with no neighbor can be kept or erased" {
   var sitting = speckled()
-  expect sitting.press("l{right}\r").contains("No other stitch")
+  expect sitting.press("l{right}\r").contains("No other color")
   expect sitting.chart() == speckled().chart()
   expect sitting.press("{delete}\r").contains("No lone stitches")
   expect sitting.chart().stitches().size == 5
@@ -58,7 +58,7 @@ test "the carry distance that's set up is the one that's used" {
 test "a lone backstitch on the chart's edge keeps its shape" {
   var sitting =
     Sitting(chart_of(2, 1, [full(0, 0, red), full(1, 0, red), back((2, 0), (2, 1), blue)]))
-  expect sitting.press("l").contains("From 2, 0 to 2, 1")
+  expect sitting.press("{with_back_strands(2)}l").contains("From 2, 0 to 2, 1")
   _ = sitting.press("\r")
   expect sitting.chart().stitches().last() == back((2, 0), (2, 1), red)
 }

@@ -1,7 +1,7 @@
 // Everything about a chart but its stitches.
 import ./palette { Floss, Palette }
 import ./shades { Rgb, hex }
-import ./stitches { max_side }
+import ./stitches { Kind, max_side }
 
 pub type Side = Int where 1 <= it <= max_side
 
@@ -18,6 +18,13 @@ pub data Fabric {
   color: Rgb = Rgb { red: 247, green: 243, blue: 232 },
   strands: Strands = 2,
   back_strands: Strands = 1,
+}
+
+pub fn Fabric.strands_for(self, kind: Kind) -> Strands {
+  match kind {
+    :full | :half => @strands
+    :back => @back_strands
+  }
 }
 
 // How many squares she'll carry thread across the back of the fabric.

@@ -39,7 +39,10 @@ pub fn while_reviewing(found: Review, current: Editor) {
   thread_line(setup.palette, stitch.thread, " ", is_selected: false)
   ui.separator()
   if found.offers.is_empty() {
-    return ui.text("No other stitch is in reach, so no color would save the thread start.")
+    strands = setup.fabric.strands_for(stitch.kind())
+    return ui.text(
+      "No other color has a {strands}-strand stitch in reach, so none would save the thread start."
+    )
   }
 
   ui.label("Change it to:")

@@ -51,6 +51,7 @@ first.press(f"s{DOWN}{CLEAR}{SIDE}{DOWN}{CLEAR}{SIDE}\r", f"{SIDE} × {SIDE}")
 first.press("f", "998,001 stitches")
 first.press(f"a335\rb {RIGHT} x{DOWN * 8} ", "998,002 stitches")
 first.press("l", "Lone stitch 1 of 2")
+first.press(RIGHT, "Change it to:")
 first.press("\r", "Lone stitch 1 of 1")
 first.press("qt", "Fabric to buy")
 first.press("qp", "Printed 344 pages")
