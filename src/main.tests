@@ -5,6 +5,7 @@ import extra/tui
 import server/scenarios {
   HostProcess, becomes_true, main_host, read_file, read_file_bytes, start_command, write_file,
 }
+import ./typing { clear, right }
 
 fn screen(program: HostProcess) -> Text {
   var pane = tui.Pane.new(80, 24, 0)
@@ -240,5 +241,68 @@ test "by whatever name the PDF leads to the chart, and new or not, it never take
     press(program, "{keys}p", "Not printed: the PDF would replace a chart")
     expect quit(program, "\x1b[Cfq") == 0
     expect quit(start("a.stitch", "2,400 stitches"), "q") == 0
+  })
+}
+
+// Starts a new chart, and makes one cross each of three threads that the PDF can't spell.
+fn start_with_foreign_threads() -> HostProcess {
+  program = start("a.stitch", " 0 stitches")
+  for floss in [
+    "Гамма 0042, Алый, #c8102e",
+    "Киров 0042, Небо, #2040c0",
+    "Ariadna 1507, Żółty, #ffdd00",
+  ] {
+    program.type_text("a{floss}\r {right}")
+  }
+
+  press(program, "", " 3 stitches")
+  program
+}
+
+test "a print says where it lost letters, for as long as it says that it printed" with scenarios {
+  scenarios.run(main, autostart: false, () => {
+    program = start_with_foreign_threads()
+    press(program, "p", "Printed 4 pages")
+    expect screen(program).contains("Letters printed as ? in 3 threads (first: ГАММА 0042)")
+
+    press(program, "s{clear}Łąka\rp", "as ? in the title and 3 threads (first: ГАММА 0042)")
+    expect screen(program).contains("Printed 4 pages")
+    press(program, right, "? help")
+    expect not screen(program).contains("Printed") and not screen(program).contains("Letters")
+    expect quit(program, "q") == 0
+  })
+}
+
+test "accents, her own ? and a thread with no stitches bring no warning" with scenarios {
+  scenarios.run(main, autostart: false, () => {
+    program = start("a.stitch", " 0 stitches")
+    press(program, "s{clear}Café Œuvre – why?\r aГамма 0042, Алый, #c8102e\rp", "Printed 4 pages")
+    expect screen(program).contains("ГАММА 0042") and not screen(program).contains("Letters")
+    expect quit(program, "q") == 0
+  })
+}
+
+test "the print, its lost letters and a failed save are all on the screen together" with scenarios {
+  scenarios.run(main, autostart: false, () => {
+    program = start_with_foreign_threads()
+    press(program, "s{clear}Łąka\r", "Łąka")
+    _ = tasks.sleep(2100ms)
+    expect read_file_bytes("a.stitch") is not none
+    write_file("a.stitch", "somebody else's")
+    press(program, " p", "Printed 4 pages")
+    expect screen(program).contains("as ? in the title and 3 threads (first: ГАММА 0042)")
+    expect screen(program).contains("Not saved")
+    expect quit(program, "Q") == 1
+  })
+}
+
+test "a print that fails has lost no letters" with scenarios {
+  scenarios.run(main, autostart: false, () => {
+    program = start_with_foreign_threads()
+    press(program, "p", "Letters printed as ?")
+    main_host().edit_disk(disk => disk.denied = ["a.stitch.pdf"])
+    press(program, "p", "Not printed")
+    expect not screen(program).contains("Letters")
+    expect quit(program, "q") == 0
   })
 }
