@@ -1,10 +1,12 @@
 // These tests run the real main on a simulated machine.
 import file_details
 import tasks
+import unicode
 import extra/tui
 import server/scenarios {
   HostProcess, becomes_true, main_host, read_file, read_file_bytes, start_command, write_file,
 }
+import ./paper { Leaf }
 import ./typing { clear, right }
 
 fn screen(program: HostProcess) -> Text {
@@ -303,6 +305,88 @@ test "a print that fails has lost no letters" with scenarios {
     main_host().edit_disk(disk => disk.denied = ["a.stitch.pdf"])
     press(program, "p", "Not printed")
     expect not screen(program).contains("Letters")
+    expect quit(program, "q") == 0
+  })
+}
+
+// The first ten can be printed as they are, but in a code µ becomes a Greek capital.
+const letters: List<Str> = [
+  "a",
+  "?",
+  "(",
+  "~",
+  "é",
+  "ÿ",
+  "Œ",
+  "€",
+  "–",
+  "µ",
+  "Ā",
+  "ł",
+  "Г",
+  "№",
+  "花",
+  "e\u{301}",
+]
+
+type Letter = Int where 0 <= it < 16
+type Word = List<Letter> where it.size <= 2
+data Described { code: Word, name: Word, is_used: Bool }
+type FewThreads = List<Described> where it.size <= 4
+
+// The tag is how the test finds the text on paper.
+fn tagged(tag: Str, word: Word) -> Text { "{tag}{word.map(letter => letters[letter]).join("")}" }
+
+// Whether the paper shows that text anywhere with more question marks than she typed.
+fn is_garbled(all: [Leaf], tag: Str, word: Word) -> Bool {
+  all.any(
+    leaf => leaf.label(tag) is some(found) and found.text.count("?") > tagged(tag, word).count("?")
+  )
+}
+
+test "a print warns of just the title and the threads that have gained a ? on paper" (
+  title: Word,
+  threads: FewThreads,
+) with scenarios {
+  scenarios.run(main, autostart: false, () => {
+    program = start("a.stitch", " 0 stitches")
+    var keys = "s{clear}{tagged("#T", title)}\r"
+    for at, thread in threads {
+      keys.add("a{tagged("#C{at}", thread.code)}, {tagged("#N{at}", thread.name)}, #2040c0\r")
+    }
+
+    // She stitches them in the opposite order to the key's. Thread 1 is the new chart's own.
+    for at, thread in reverse threads {
+      if thread.is_used {
+        keys.add("{at + 2}{["x", "/", "b"][at % 3]} {right} {right}")
+      }
+    }
+
+    press(program, "{keys}p", "Printed")
+    all = paper.leaves(read_file("a.stitch.pdf") else panic("there's no PDF"))
+
+    // No other text can have lost a letter.
+    expect all.all(
+      leaf => leaf.labels.all(label => label.text.starts_with("#") or not label.text.contains("?"))
+    )
+
+    is_title_garbled = is_garbled(all, "#T", title)
+    var codes = List<Text>()
+    for at, thread in threads {
+      if is_garbled(all, "#C{at}", thread.code) or is_garbled(all, "#N{at}", thread.name) {
+        codes.push(unicode.upper(tagged("#C{at}", thread.code)))
+      }
+    }
+
+    shown = screen(program)
+    warning = shown.cut_text("Letters printed as ?").1 else ""
+    expect warning.is_empty() == (not is_title_garbled and codes.is_empty())
+    expect warning.contains("the title") == is_title_garbled
+    expect warning.contains("thread") == not codes.is_empty()
+    if codes.first() is some(first) {
+      expect warning.contains(" {codes.size} thread") and warning.contains("{first})")
+    }
+
     expect quit(program, "q") == 0
   })
 }
