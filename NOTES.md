@@ -4,7 +4,6 @@
 - **How is the carry distance measured?** The spec doesn't say. It's the straight line, in squares, between the nearest holes of two stitches, since that's where the thread runs. Stitches that touch, even at a corner, are 0 apart, and a carry of 3 crosses three bare squares. A half stitch is measured from any corner of its square, and a backstitch from its two ends. So a cross can be lone though a long backstitch of its color passes over it.
 - **What's offered for a lone stitch that has no neighbor?** If no stitch of any color is within the carry distance, no change of color would save a thread start. The program says so, and she can erase the stitch or keep it.
 - **Must backstitch be readable without color?** A line has its thread's color and a tag. Where four or more threads outline one square, a tag can cover another, and a tag where two lines run close is on both. A sheet for each outline thread would settle that, at a cost in paper.
-- **Does the PDF need other alphabets?** A code or a name in one prints as question marks, with no warning, so she may be unable to shop from the list. Printing them would take an embedded font.
 
 ## Rules that must always hold
 1. No two of my threads share a symbol.
@@ -17,6 +16,7 @@
 8. The paper shows my chart: each stitch in its place, with its slant and the symbol that the key gives its thread.
 9. A chart that I open later has the symbols of the pages that I've already printed.
 10. Enter never changes my chart while I'm drawing.
+11. A print warns me exactly when it has put ? in place of a character of mine.
 
 ## Other rules
 - A side of a chart has at most 999 squares, and a chart at most 72 threads, since that's how many symbols there are.
@@ -33,4 +33,4 @@
 - A page has 50 by 60 squares of its own, or 30 by 40 in large print. It repeats the overlap from the pages to its left and above. A backstitch is counted on the page that has its middle.
 - On paper, each line of backstitch that's connected on that page has a tag with its symbol. The tag goes where the line's first stitch has the most room from other tags and half stitches' symbols, but it can cover one where several outlines crowd a square.
 - A line or a tag can hide the symbol under it. So where a full or half stitch touches the box around a backstitch, that page is followed by a copy with no backstitch, which counts no stitches.
-- The PDF has only Western European characters. Any other in a title or a thread's name prints as ?.
+- The PDF needs no alphabets but those in README.md. The warning about others counts a thread once, for its code or its name or both. A thread with no stitches doesn't count, and nor does a ? that she typed. The warning shows together with "Printed" and any "Not saved", and goes when "Printed" goes.

@@ -18,12 +18,15 @@ pub type Screen =
 // What the user has asked for that needs files.
 pub type Request = print | quit | quit_with_copy
 
+// The outcome of the last key, and any catch in it, which come and go together. Either may be
+// empty.
+pub data Message { text: Text = "", caution: Text = "" }
+
 pub data App {
   editor: Editor,
   viewport: Viewport = Viewport {},
   screen: Screen = :drawing,
-  // The outcome of the last key, if there's anything to say.
-  message: Text = "",
+  message: Message = Message {},
   // Why the chart couldn't be saved, for as long as that's so.
   warning: Text = "",
   request: Request? = none,
@@ -37,7 +40,7 @@ pub fn App.show_review(edit self, take found: Review?) {
     @screen = :reviewing(some_left)
   } else {
     @screen = :drawing
-    @message =
-      "No lone stitches at a carry of {@editor.setup().carry.with_noun("square", "squares")}."
+    carry = @editor.setup().carry.with_noun("square", "squares")
+    @message = Message { text: "No lone stitches at a carry of {carry}." }
   }
 }

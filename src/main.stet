@@ -7,7 +7,7 @@ import io
 import screen_io { ScreenIo }
 import terminal
 import extra/term_ui as ui
-import ./app { App }
+import ./app { App, Message }
 import ./chart { Chart }
 import ./chart_file { ChartFile, NotAChart }
 import ./printout
@@ -105,22 +105,25 @@ fn State.save_or_rescue(edit self, path: Path) {
 }
 
 // Returns what to tell the user.
-fn print(current: Chart, path: Path, pdf_path: Path) -> Text {
+fn print(current: Chart, path: Path, pdf_path: Path) -> Message {
   claim before io.save(target, _, _) { last chart_file.is_chart(target) returned false }
 
   made = printout.make(current)
   {
     // A chart that couldn't be saved may have no file, so its name is compared too.
     if io.is_within(pdf_path, path) or chart_file.is_chart(pdf_path) {
-      return "Not printed: the PDF would replace a chart."
+      return Message { text: "Not printed: the PDF would replace a chart." }
     }
 
     io.save(pdf_path, made.pdf)
   } catch e {
-    return "Not printed: {e.unquoted()}"
+    return Message { text: "Not printed: {e.unquoted()}" }
   }
 
-  "Printed {made.page_count.with_noun("page", "pages")} to {pdf_path.display()}"
+  Message {
+    text: "Printed {made.page_count.with_noun("page", "pages")} to {pdf_path.display()}",
+    caution: made.lost.warning(),
+  }
 }
 
 // Does the work that needs files, which the view leaves to this module.
@@ -144,7 +147,10 @@ fn State.serve(edit self, path: Path, pdf_path: Path) {
     }
     :quit_with_copy => {
       @save_or_rescue(path) catch _ {
-        @app.message = "No copy could be kept in this folder. Ctrl-C quits, and loses the changes."
+        @app.message = Message {
+          text: "No copy could be kept in this folder. Ctrl-C quits, and loses the changes.",
+        }
+
         return
       }
 

@@ -124,6 +124,9 @@ fn string(text: Str) -> Text {
   written + ")"
 }
 
+// Whether any of its characters would be replaced by ?.
+pub fn loses_letters(text: Str) -> Bool { string(text).count("?") > text.count("?") }
+
 // A file that's being written. Objects are numbered from 1, in the order that they're added.
 type Writer { text: Text = "%PDF-1.4\n", offsets: List<Size> = [] }
 

@@ -30,3 +30,11 @@ test "the index points at every object" (titles: List<Text>) {
     expect file[offset..].starts_with("{object} 0 obj\n")
   }
 }
+
+test "just the 218 printing characters of Windows-1252 are kept" {
+  kept = List
+    .filled_by(0x2200, code => "{Char.of(u32(code)) else panic("it's no character")}")
+    .filter(text => not loses_letters(text))
+  expect kept.size == 218 and kept.has("?")
+  expect loses_letters(each("\t", "\x7f", "\u{81}", "why Ł?", "🌹"))
+}

@@ -7,12 +7,19 @@ import ./pages { Page }
 import ./pdf { Sheet }
 import ./setup { Setup }
 import ./sheets { footer, headed }
-import ./shopping
+import ./shopping { Item }
 import ./stamps
 import ./stitches { Segment }
 import ./symbols { Symbol }
 
-pub data Printout { pdf: Text, page_count: Size }
+// Where the PDF has ? in place of her characters.
+pub data LostLetters {
+  is_in_title: Bool,
+  // The codes of the threads whose code or name has lost any, in the key's order.
+  codes: List<Text>,
+}
+
+pub data Printout { pdf: Text, page_count: Size, lost: LostLetters }
 
 pub fn make(whole: Chart) -> Printout {
   (parts, items) = (pages.split(whole), shopping.list(whole))
@@ -21,7 +28,32 @@ pub fn make(whole: Chart) -> Printout {
     + lists.key(items, whole.setup)
     + lists.shopping_list(items, whole.setup)
     + chart_sheets(whole, parts)
-  Printout { pdf: pdf.document(all, stamps.all()), page_count: all.size }
+  Printout {
+    pdf: pdf.document(all, stamps.all()),
+    page_count: all.size,
+    lost: lost_letters(items, whole.setup),
+  }
+}
+
+fn lost_letters(items: [Item], of: Setup) -> LostLetters {
+  codes = items
+    .map(item => item.total.thread.floss)
+    .filter(floss => pdf.loses_letters(floss.code) or pdf.loses_letters(floss.name))
+    .map(floss => floss.code)
+  LostLetters { is_in_title: pdf.loses_letters(of.title), codes }
+}
+
+// It's empty if nothing was lost.
+pub fn LostLetters.warning(self) -> Text {
+  var places = List<Text>()
+  if @is_in_title { places.push("the title") }
+  match @codes {
+    [] => {}
+    [only] => places.push("1 thread ({only})")
+    [first, ..] => places.push("{@codes.size} threads (first: {first})")
+  }
+
+  if places.is_empty() { "" } else { "Letters printed as ? in {places.join(" and ")}" }
 }
 
 fn chart_sheets(whole: Chart, parts: [Page]) -> List<Sheet> {

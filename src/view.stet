@@ -1,7 +1,7 @@
 // The main screen, and what each key does on it.
 import extra/term_ui as ui
 import extra/tui { Event, Style }
-import ./app { App }
+import ./app { App, Message }
 import ./board
 import ./picker { Picker }
 import ./review
@@ -62,7 +62,7 @@ fn handle_key(edit state: App, event: Event) -> Bool {
   :key(key, mods) = event else return false
   if mods.has_ctrl or mods.has_alt { return false }
 
-  state.message.clear()
+  state.message = Message {}
   stride = if mods.has_shift { 10 } else { 1 }
   match key {
     :left => state.editor.move(-stride, 0)
@@ -90,15 +90,21 @@ fn handle_key(edit state: App, event: Event) -> Bool {
     :char('c') => if state.editor.thread() is not none {
       state.screen = :picking(Picker { purpose: :replace })
     }
-    :char('-') => state.editor.remove_thread() catch refusal { state.message = refusal.message }
+    :char('-') => state.editor.remove_thread() catch refusal {
+      state.message = Message { text: refusal.message }
+    }
     :char('s') => state.screen = :setting_up(Form(state.editor.setup()))
     :char('l') => {
       found = review.start(edit state.editor)
       state.show_review(found)
     }
     :char('t') => state.screen = :totals(shopping.list(state.editor.chart()))
-    :char('u') => if not state.editor.undo() { state.message = "Nothing to undo." }
-    :char('r') => if not state.editor.redo() { state.message = "Nothing to redo." }
+    :char('u') => if not state.editor.undo() {
+      state.message = Message { text: "Nothing to undo." }
+    }
+    :char('r') => if not state.editor.redo() {
+      state.message = Message { text: "Nothing to redo." }
+    }
     :char('z') => state.viewport.zoom = if state.viewport.zoom is :close { :normal } else { :close }
     :char('?') => state.screen = :help
     :char('p') => state.request = :print
@@ -135,12 +141,16 @@ fn handle_review_key(edit state: App, event: Event) -> Bool {
 
 // Shows the message and the warning, or a hint if there's neither.
 fn status_lines(state: App) {
-  if not state.message.is_empty() { ui.label(state.message, style: Style { bold: true }) }
+  Message { text, caution } = state.message
+  if not text.is_empty() { ui.label(text, style: Style { bold: true }) }
   if not state.warning.is_empty() {
     ui.label(state.warning, style: Style { color: :red, bold: true })
   }
 
-  if not (state.message.is_empty() and state.warning.is_empty()) { return }
+  // This wraps, since it has a code of any length. It comes last, so it can't push the others off.
+  if not caution.is_empty() { ui.text(caution, style: Style { color: :red, bold: true }) }
+
+  if not (text.is_empty() and state.warning.is_empty()) { return }
   hint = if state.screen is :reviewing(_) {
     "Left, Right stitch  Up, Down color  Enter change  Delete erase  Esc done"
   } else {

@@ -142,7 +142,7 @@ test "whatever she presses, the screen goes on saying that the chart isn't saved
   sitting.state.warning = "Not saved: the disk is full"
   for choice in choices {
     screen = sitting.press(some_keys[choice % some_keys.size])
-    expect screen.contains(sitting.state.warning) and screen.contains(sitting.state.message)
+    expect screen.contains(sitting.state.warning) and screen.contains(sitting.state.message.text)
   }
 }
 
@@ -159,4 +159,14 @@ test "whatever she has pressed, and with any tool, Enter changes nothing while s
     expect sitting.chart() == before and sitting.state.editor.anchor == anchor
     expect sitting.state.screen is :drawing
   }
+}
+
+test "a long caution wraps, and hides neither its message nor the warning" {
+  length = each(10, 200, 5000)
+  var sitting = Sitting(samples.chart_with_threads(72))
+  sitting.state.warning = "Not saved"
+  sitting.state.message = Message { text: "Printed", caution: "Lost in {"Ж".repeat(length)}" }
+  screen = sitting.press("")
+  expect ["Printed", "Not saved", "Lost in"].all(words => screen.contains(words))
+  if length <= 200 { expect screen.count("Ж") == length }
 }
