@@ -1,9 +1,7 @@
 # Notes
 
 ## Open questions
-- **How is the carry distance measured?** The spec doesn't say. It's the straight line, in squares, between the nearest holes of two stitches, since that's where the thread runs. Stitches that touch, even at a corner, are 0 apart, and a carry of 3 crosses three bare squares. A half stitch is measured from any corner of its square, and a backstitch from its two ends. So a cross can be lone though a long backstitch of its color passes over it.
-- **What's offered for a lone stitch that has no neighbor?** If no stitch of any color is within the carry distance, no change of color would save a thread start. The program says so, and she can erase the stitch or keep it.
-- **Must backstitch be readable without color?** A line has its thread's color and a tag. Where four or more threads outline one square, a tag can cover another, and a tag where two lines run close is on both. A sheet for each outline thread would settle that, at a cost in paper.
+None.
 
 ## Rules that must always hold
 1. No two of my threads share a symbol.
@@ -24,13 +22,15 @@
 - A line of backstitch is one stitch from each grid corner that it passes through to the next. Drawing over one replaces it.
 - A thread keeps its symbol for as long as it's in the chart, even if its color is changed. It can be removed only when it has no stitches.
 - A chart grows and shrinks at its right and bottom edges, and can't shrink past a stitch.
+- The carry is measured from hole to hole: the straight line, in squares, between the nearest holes of two stitches. Stitches that touch, even at a corner, are 0 apart, and a carry of 3 crosses three bare squares. A half stitch is measured from any corner of its square, and a backstitch from its two ends. So a cross can be lone though a long backstitch of its color passes over it.
 - Any stitch of its color in reach, of any kind and in any strands, keeps a stitch from being lone. A backstitch can be lone too. The carry is 3 squares until she sets it, and at most 20.
 - The colors offered for a lone stitch come with the most similar first. Full and half stitches go by Strands, and backstitch by Back strands, as they're set now.
+- A lone stitch gets no offer if nothing is in reach, or nothing in as many strands. The screen says so, and she can erase the stitch or keep it.
 - The thread estimate is the length of each stitch on the front and the back, times its strands, plus 50% for starts, ends and carries. A skein is 8 m of six strands. Fabric has a margin of 3 inches on each side. A thread with no stitches isn't in the key or the shopping list.
 - The chart is saved every two seconds while it has changes, and at the end. If saving fails, or something else has changed the file, the screen says so and `q` doesn't quit. `Q`, Ctrl-C or a signal then puts the chart in a new file, rescued-N.stitch in the working folder, and the program fails with a message. If that can't be written either, `Q` says so and doesn't quit, but Ctrl-C or a signal loses the changes.
 - Printing replaces the file that has the PDF's name, unless that's a chart or has the open chart's name. A new chart gets its file when it's first changed or printed.
 - Undo goes back to when the file was opened.
 - A page has 50 by 60 squares of its own, or 30 by 40 in large print. It repeats the overlap from the pages to its left and above. A backstitch is counted on the page that has its middle.
-- On paper, each line of backstitch that's connected on that page has a tag with its symbol. The tag goes where the line's first stitch has the most room from other tags and half stitches' symbols, but it can cover one where several outlines crowd a square.
+- On paper, each line of backstitch that's connected on that page has a tag with its symbol. The tag goes where the line's first stitch has the most room from other tags and half stitches' symbols, but it can cover one where several outlines crowd a square. Backstitch needn't always be readable without color, and gets no more sheets.
 - A line or a tag can hide the symbol under it. So where a full or half stitch touches the box around a backstitch, that page is followed by a copy with no backstitch, which counts no stitches.
 - The PDF needs no alphabets but those in README.md. The warning about others counts a thread once, for its code or its name or both. A thread with no stitches doesn't count, and nor does a ? that she typed. The warning shows together with "Printed" and any "Not saved", and goes when "Printed" goes.
