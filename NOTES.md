@@ -1,7 +1,8 @@
 # Notes
 
 ## Open questions
-None.
+1. Should Backspace erase what a box holds? Keys that the ticket doesn't name do nothing, but Backspace is Delete everywhere else, and a Mac's delete key sends it. For now it erases.
+2. Should undoing a change of color drop a floating copy? For now it's the same thread, so the copy stays and changes color with the chart.
 
 ## Rules that must always hold
 1. No two of my threads share a symbol.
@@ -15,6 +16,9 @@ None.
 9. A chart that I open later has the symbols of the pages that I've already printed.
 10. Enter never changes my chart while I'm drawing.
 11. A print warns me exactly when it has put ? in place of a character of mine.
+12. A piece lands whole or not at all: each stitch once, in its own thread, where I saw it. Nothing else changes but what it replaces, and a move's originals.
+13. The same mirror twice, or four turns, gives back the same piece.
+14. A box or a piece changes nothing in my chart or its file until I press Space or Delete, even if the program ends meanwhile.
 
 ## Other rules
 - A side of a chart has at most 999 squares, and a chart at most 72 threads, since that's how many symbols there are.
@@ -22,6 +26,13 @@ None.
 - A line of backstitch is one stitch from each grid corner that it passes through to the next. Drawing over one replaces it.
 - A thread keeps its symbol for as long as it's in the chart, even if its color is changed. It can be removed only when it has no stitches.
 - A chart grows and shrinks at its right and bottom edges, and can't shrink past a stitch.
+- A box holds its squares' stitches, and each backstitch with both ends inside it or on its edge. For a corner, or a design that's one line along the grid, it takes the squares below or to the right, where they exist. `v` and `V` lift the pen and end a begun line, even if `V` finds no stitches. If a box holds nothing, `y` and `m` say so and it stays, but Delete ends it.
+- A piece is as large as its box. The cursor is its top left square, which stays on the chart, and stays put in a turn. Centering leaves any odd square of margin to the right or below, and starts a piece that's too large at the first column or row.
+- A piece's stitches replace what's in their places, and its bare squares leave what's under them. Bare squares may hang over the chart's edge. If a stitch would, Space is refused, and the screen goes on showing the part that's on the chart. The count of stitches is the chart's own, without the piece.
+- Each Space or Delete with a piece or a box is one step of undo, or none if it changes nothing. `u` and `r` do nothing with a box or a move. If they take away one of a copy's threads, it's dropped and the screen says why.
+- After a box or a piece, the cursor stays where it is, and she has the tool and the thread that she had before, unless `u` or `r` has taken that thread away.
+- The screen scrolls to show all of a box or a piece if that fits, and otherwise follows the cursor.
+- With all of a full 999 by 999 chart floating, an arrow takes under a quarter of a second, and any other key under five seconds. The whole help can be read at 80 by 24.
 - The carry is measured from hole to hole: the straight line, in squares, between the nearest holes of two stitches. Stitches that touch, even at a corner, are 0 apart, and a carry of 3 crosses three bare squares. A half stitch is measured from any corner of its square, and a backstitch from its two ends. So a cross can be lone though a long backstitch of its color passes over it.
 - Any stitch of its color in reach, of any kind and in any strands, keeps a stitch from being lone. A backstitch can be lone too. The carry is 3 squares until she sets it, and at most 20.
 - The colors offered for a lone stitch come with the most similar first. Full and half stitches go by Strands, and backstitch by Back strands, as they're set now.
