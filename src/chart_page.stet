@@ -1,6 +1,7 @@
 // Draws one page of the symbol chart.
+import ./areas { Area }
 import ./chart { Chart }
-import ./pages { Area, Page }
+import ./pages { Page }
 import ./pdf { Lettering, Sheet, Spot }
 import ./setup { Setup }
 import ./shades { Rgb, black, hex, white }

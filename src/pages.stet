@@ -1,15 +1,9 @@
 // Splits a chart into pages. Each page has squares of its own, and also repeats the last few
 // columns and rows of the pages to its left and above it.
+import ./areas { Area }
 import ./chart { Chart }
 import ./setup { Setup }
 import ./stitches { Point, Stitch }
-
-// The squares from `left` and `top` up to, but not including, `right` and `bottom`.
-pub data Area { left: Int, top: Int, right: Int, bottom: Int }
-
-pub fn Area.has(self, square: Point) -> Bool {
-  @left <= square.x < @right and @top <= square.y < @bottom
-}
 
 // `stitch_count` covers only the page's own squares.
 pub data Page { own: Area, shown: Area, stitch_count: Size = 0 }

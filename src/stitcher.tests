@@ -1,7 +1,7 @@
 // Reads a printout as she does: it counts the lines of the grid, and looks each symbol up in the
 // key. It knows nothing about the chart that was printed, or the code that laid it out.
+import ./areas { Area }
 import ./chart { Chart }
-import ./pages { Area }
 import ./paper { Frame, Leaf, Spot, Stamp, Stroke, distance }
 import ./printout
 import ./shades { black, white }

@@ -1,6 +1,6 @@
 // Chooses where a page's lines of backstitch are tagged with their symbols, which she needs if the
 // page is printed without color. Positions here are in squares, from the chart's top left.
-import ./pages { Area }
+import ./areas { Area }
 import ./stitches { Point, Segment }
 import ./symbols { Symbol }
 
