@@ -191,7 +191,7 @@ fn draw_outline(
 }
 
 fn draw_cursor(edit frame: Frame, editor: Editor, viewport: Viewport) {
-  if editor.tool is :back {
+  if editor.is_on_corners() {
     corner = viewport.cell(editor.cursor.x, editor.cursor.y)
     frame.put(corner.0, corner.1, "◤", highlight)
     frame.cursor = corner

@@ -1,5 +1,8 @@
 // Drawing on a chart: the cursor, the tools and the thread in the needle. This module knows
 // nothing about the screen.
+part selecting
+
+import ./areas { Area }
 import ./chart { Chart, Edit }
 import ./history { History }
 import ./palette { Floss, Thread }
@@ -17,7 +20,7 @@ pub table Tool | title: Str {
 
 pub type Editor {
   pub readonly history: History,
-  // A corner while the tool is the backstitch, and otherwise a square.
+  // A corner or a square, as `is_on_corners` says.
   pub readonly cursor: Point = Point { x: 0, y: 0 },
   pub readonly tool: Tool = :full,
   // The position in the palette of the thread in the needle.
@@ -26,6 +29,8 @@ pub type Editor {
   pub readonly is_pen_down: Bool = false,
   // Where the line of backstitch that's being drawn begins.
   pub readonly anchor: Point? = none,
+  // While there is one, the tool is set aside.
+  pub readonly selection: Selection? = none,
 }
 
 pub fn Editor.new(take start: Chart) -> Editor { Editor { history: History(start) } }
@@ -33,6 +38,8 @@ pub fn Editor.new(take start: Chart) -> Editor { Editor { history: History(start
 pub fn Editor.chart(self) -> read Chart { @history.chart.value }
 
 pub fn Editor.setup(self) -> read Setup { @history.chart.setup }
+
+pub fn Editor.is_on_corners(self) -> Bool { @tool is :back and @selection is none }
 
 // It's none only if the palette is empty.
 pub fn Editor.thread(self) -> read Thread? { @setup().palette.threads.get(@selected) }
@@ -161,7 +168,7 @@ pub fn Editor.redo(edit self) -> Bool {
   is_redone
 }
 
-// Brings the cursor and the selection back within a chart or a palette that has shrunk.
+// Brings the cursor and the needle back within a chart or a palette that has shrunk.
 fn Editor.settle(edit self) {
   @cursor = @nearest_on_chart(@cursor.x, @cursor.y)
   @selected = min(@selected, max(@setup().palette.threads.size - 1, 0))
@@ -169,7 +176,7 @@ fn Editor.settle(edit self) {
 
 fn Editor.nearest_on_chart(self, x: Int, y: Int) -> Point {
   // A side has one more corner than it has squares.
-  inset = if @tool is :back { 0 } else { 1 }
+  inset = if @is_on_corners() { 0 } else { 1 }
   Point { x: x.clamp(0, @setup().width - inset), y: y.clamp(0, @setup().height - inset) }
 }
 

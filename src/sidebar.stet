@@ -16,14 +16,20 @@ pub fn while_drawing(current: Editor) {
   ui.label(setup.title, style: Style { bold: true })
   ui.label("{setup.width} × {setup.height}, {count.with_noun("stitch", "stitches")}")
   ui.separator()
-  ui.label(current.tool.title + if current.is_pen_down { ", pen down" } else { "" })
+  ui.label(activity(current))
   ui.label(
-    if current.tool is :back { corner_text(current.cursor) } else { square_text(current.cursor) }
+    if current.is_on_corners() { corner_text(current.cursor) } else { square_text(current.cursor) }
   )
   ui.separator()
   if current.thread() is none { ui.label("Press a to add a thread.") }
   listed = setup.palette.threads.map(thread => thread.symbol)
   thread_list(setup.palette, listed, current.selected, is_numbered: true)
+}
+
+// Names what the keys are working with.
+fn activity(current: Editor) -> Text {
+  if current.selected_area() is some(area) { return "Box, {area.width()} by {area.height()}" }
+  current.tool.title + if current.is_pen_down { ", pen down" } else { "" }
 }
 
 pub fn while_reviewing(found: Review, current: Editor) {

@@ -70,6 +70,14 @@ pub fn Place.start(self) -> Point {
   }
 }
 
+// The square's bottom right corner, or the line's last end.
+pub fn Place.end(self) -> Point {
+  match self {
+    :square(square) => Point { x: square.x + 1, y: square.y + 1 }
+    :line(line) => line.to
+  }
+}
+
 // Whether the place is on a chart of so many squares.
 pub fn Place.fits(self, width: Int, height: Int) -> Bool {
   match self {

@@ -4,6 +4,7 @@ import extra/tui { Frame }
 import ./app { App }
 import ./chart { Chart }
 import ./setup
+import ./stitches { Stitch }
 import ./view
 
 pub const up = "\x1b[A"
@@ -11,6 +12,7 @@ pub const down = "\x1b[B"
 pub const right = "\x1b[C"
 pub const left = "\x1b[D"
 pub const far_right = "\x1b[1;2C"
+pub const far_down = "\x1b[1;2B"
 pub const delete = "\x1b[3~"
 pub const clear = "\x15"  // Ctrl-U
 pub const escape = "\x1b"
@@ -35,6 +37,11 @@ pub fn Sitting.press(edit self, keys: Str) -> Text {
 }
 
 pub fn Sitting.chart(self) -> read Chart { @state.editor.chart() }
+
+// Whether these are the chart's stitches, in any order.
+pub fn Sitting.has_just(self, all: [Stitch]) -> Bool {
+  @chart().by_place == Map.of(all, stitch => (stitch.place(), stitch))
+}
 
 // The text on the screen that's in reverse video, as the thread that's selected is.
 pub fn Sitting.selection(edit self) -> Text {

@@ -1,6 +1,6 @@
 // The main screen, and what each key does on it.
 import extra/term_ui as ui
-import extra/tui { Event, Style }
+import extra/tui { Event, Key, Style }
 import ./app { App, Message }
 import ./board
 import ./picker { Picker }
@@ -69,6 +69,21 @@ fn handle_key(edit state: App, event: Event) -> Bool {
     :right => state.editor.move(stride, 0)
     :up => state.editor.move(0, -stride)
     :down => state.editor.move(0, stride)
+    :char('z') => state.viewport.zoom = if state.viewport.zoom is :close { :normal } else { :close }
+    :char('?') => state.screen = :help
+    :char('q') => state.request = :quit
+    :char('Q') => state.request = :quit_with_copy
+    else => return match state.editor.selection {
+      none => handle_drawing_key(edit state, key)
+      some(:box(_)) => handle_box_key(edit state, key)
+    }
+  }
+
+  true
+}
+
+fn handle_drawing_key(edit state: App, key: Key) -> Bool {
+  match key {
     :char(' ') => state.editor.press()
     :delete | :backspace => state.editor.erase()
     :escape => state.editor.lift()
@@ -79,6 +94,10 @@ fn handle_key(edit state: App, event: Event) -> Bool {
     :char('b') => state.editor.choose_tool(:back)
     :char('d') => state.editor.toggle_pen()
     :char('f') => state.editor.fill()
+    :char('v') => state.editor.start_box()
+    :char('V') => if not state.editor.box_everything() {
+      state.message = Message { text: "There are no stitches to box." }
+    }
     :char('[') => state.editor.select(state.editor.selected - 1)
     :char(']') => state.editor.select(state.editor.selected + 1)
     :char(digit) if digit is '1'..='9' => {
@@ -105,11 +124,17 @@ fn handle_key(edit state: App, event: Event) -> Bool {
     :char('r') => if not state.editor.redo() {
       state.message = Message { text: "Nothing to redo." }
     }
-    :char('z') => state.viewport.zoom = if state.viewport.zoom is :close { :normal } else { :close }
-    :char('?') => state.screen = :help
     :char('p') => state.request = :print
-    :char('q') => state.request = :quit
-    :char('Q') => state.request = :quit_with_copy
+    else => return false
+  }
+
+  true
+}
+
+fn handle_box_key(edit state: App, key: Key) -> Bool {
+  match key {
+    :delete | :backspace => state.editor.erase_box()
+    :escape => state.editor.drop_selection()
     else => return false
   }
 
@@ -151,13 +176,18 @@ fn status_lines(state: App) {
   if not caution.is_empty() { ui.text(caution, style: Style { color: :red, bold: true }) }
 
   if not (text.is_empty() and state.warning.is_empty()) { return }
-  hint = if state.screen is :reviewing(_) {
-    "Left, Right stitch  Up, Down color  Enter change  Delete erase  Esc done"
-  } else {
-    "Space stitch  x / \\ b e tools  a thread  l lone  p print  ? help  q quit"
+  ui.label(hint(state), style: Style { dim: true })
+}
+
+fn hint(state: App) -> Str {
+  if state.screen is :reviewing(_) {
+    return "Left, Right stitch  Up, Down color  Enter change  Delete erase  Esc done"
   }
 
-  ui.label(hint, style: Style { dim: true })
+  match state.editor.selection {
+    none => "Space stitch  x / \\ b e tools  a thread  l lone  p print  ? help  q quit"
+    some(:box(_)) => "Arrows stretch  Delete erase  Esc drop  ? help"
+  }
 }
 
 fn help(edit state: App) {
