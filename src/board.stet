@@ -1,7 +1,7 @@
 // Draws the chart's grid on the terminal.
 import extra/tui { Color, Frame, Style }
+import ./areas { Area }
 import ./braille { Drawing }
-import ./chart { Chart }
 import ./editor { Editor }
 import ./shades { Rgb, hex }
 import ./stitches { Place, Point }
@@ -21,6 +21,7 @@ const left_margin = 4
 const top_margin = 1
 
 const attention = hex(0xff00c8)
+const selection_tint = hex(0x1e8cff)
 const highlight = Style { color: :rgb(0, 0, 0), background: :rgb(255, 214, 0), bold: true }
 
 pub fn terminal_color(color: Rgb) -> Color { :rgb(color.red, color.green, color.blue) }
@@ -36,28 +37,35 @@ pub fn draw(edit frame: Frame, editor: Editor, edit viewport: Viewport, flagged:
   // One column and one row are kept for the corners along the right and the bottom.
   across = max((frame.columns - left_margin - 1) / viewport.zoom.columns, 1)
   down = max((frame.rows - top_margin - 1) / viewport.zoom.rows, 1)
-  viewport.left = scrolled(viewport.left, across, editor.cursor.x, editor.setup().width)
-  viewport.top = scrolled(viewport.top, down, editor.cursor.y, editor.setup().height)
-  right = min(viewport.left + across, editor.setup().width)
-  bottom = min(viewport.top + down, editor.setup().height)
+  (cursor, width, height) = (editor.cursor, editor.setup().width, editor.setup().height)
+  wanted = editor.selected_area() else areas.between(cursor, cursor)
+  viewport.left = scrolled(viewport.left, across, cursor.x, (wanted.left, wanted.right), width)
+  viewport.top = scrolled(viewport.top, down, cursor.y, (wanted.top, wanted.bottom), height)
+  right = min(viewport.left + across, width)
+  bottom = min(viewport.top + down, height)
 
   draw_rulers(edit frame, viewport, right, bottom)
-  draw_selvage(edit frame, editor.chart(), viewport, Point { x: right, y: bottom })
+  draw_selvage(edit frame, editor, viewport, Point { x: right, y: bottom })
   for y in viewport.top..bottom {
     for x in viewport.left..right {
       square = Point { x, y }
-      draw_square(edit frame, editor.chart(), viewport, square, flagged.has(:square(square)))
+      draw_square(edit frame, editor, viewport, square, flagged.has(:square(square)))
     }
   }
 
   draw_outline(edit frame, editor, viewport, Point { x: right, y: bottom }, flagged)
   draw_cursor(edit frame, editor, viewport)
+  if editor.selected_area() is some(area) {
+    draw_edges(edit frame, area, viewport, Point { x: right, y: bottom })
+  }
 }
 
-// Returns the first of `shown` squares along a side, so that the cursor isn't at the very edge.
-fn scrolled(first: Int, shown: Int, cursor: Int, side: Int) -> Int {
-  margin = min(2, (shown - 1) / 2)
-  first.clamp(cursor + margin + 1 - shown, cursor - margin).clamp(0, max(side - shown, 0))
+// Returns the first of `shown` squares along a side, so that they take in the `wanted` range,
+// or else just the cursor, with a margin if there's room.
+fn scrolled(first: Int, shown: Int, cursor: Int, wanted: (Int, Int), side: Int) -> Int {
+  (start, end) = if wanted.1 - wanted.0 <= shown { wanted } else { (cursor, cursor + 1) }
+  margin = min(2, (shown - (end - start)) / 2)
+  first.clamp(end + margin - shown, start - margin).clamp(0, max(side - shown, 0))
 }
 
 // Returns the column and row of the terminal cell whose top left is this corner.
@@ -89,29 +97,31 @@ fn draw_rulers(edit frame: Frame, viewport: Viewport, right: Int, bottom: Int) {
 }
 
 // Fills the column and the row that hold the last corners, for backstitch there to be drawn on.
-fn draw_selvage(edit frame: Frame, shown: Chart, viewport: Viewport, last: Point) {
+fn draw_selvage(edit frame: Frame, editor: Editor, viewport: Viewport, last: Point) {
   (columns, rows) = viewport.offset(last)
   cells = List.filled_by(rows, row => (columns, row))
     + List.filled_by(columns + 1, column => (column, rows))
   for (column, row) in cells {
-    paper = square_color(shown, viewport.square_at(column, row))
+    paper = square_color(editor, viewport.square_at(column, row))
     frame.put(left_margin + column, top_margin + row, " ", on(paper))
   }
 }
 
-// Blocks of ten by ten bare squares are shaded in turn, to count by.
-fn square_color(shown: Chart, square: Point) -> Rgb {
-  cloth = shown.setup.fabric.color
-  stitch = shown.at(:square(square))
+// Blocks of ten by ten bare squares are shaded in turn, to count by. A selection tints only the
+// cloth, so that full stitches keep their colors.
+fn square_color(editor: Editor, square: Point) -> Rgb {
+  is_selected = editor.selected_area() is some(area) and area.has(square)
+  cloth = editor.setup().fabric.color.toward(selection_tint, if is_selected { 30 } else { 0 })
+  stitch = editor.chart().at(:square(square))
     else return cloth.toward(cloth.ink(), (square.x / 10 + square.y / 10) % 2 * 7)
 
-  color = shown.setup.palette.floss(stitch.thread).color
+  color = editor.setup().palette.floss(stitch.thread).color
   if stitch.shape is :full(_) { color } else { color.toward(cloth, 50) }
 }
 
 // Returns the two characters that stand for a square.
-fn square_text(shown: Chart, square: Point) -> Text {
-  stitch = shown.at(:square(square)) else return "· "
+fn square_text(editor: Editor, square: Point) -> Text {
+  stitch = editor.chart().at(:square(square)) else return "· "
   slant = match stitch.shape {
     :half(_, :rising) => "/"
     :half(_, :falling) => "\\"
@@ -129,14 +139,14 @@ fn Viewport.text_cell(self, square: Point) -> (Int, Int) {
 
 fn draw_square(
   edit frame: Frame,
-  shown: Chart,
+  editor: Editor,
   viewport: Viewport,
   square: Point,
   is_flagged: Bool,
 ) {
-  paper = if is_flagged { attention } else { square_color(shown, square) }
+  paper = if is_flagged { attention } else { square_color(editor, square) }
   var style = Style { ..on(paper), underline: is_flagged }
-  if shown.at(:square(square)) is none {
+  if editor.chart().at(:square(square)) is none {
     style.color = terminal_color(paper.toward(paper.ink(), 35))
   }
 
@@ -146,7 +156,7 @@ fn draw_square(
   }
 
   (column, row) = viewport.text_cell(square)
-  frame.put(column, row, square_text(shown, square), style)
+  frame.put(column, row, square_text(editor, square), style)
 }
 
 // Draws the backstitches as far as the corner `last`, and the line that's being drawn.
@@ -183,7 +193,7 @@ fn draw_outline(
     is_on_symbol = position == viewport.text_cell(square) and shown.at(:square(square)) is not none
     if viewport.zoom is :close and is_on_symbol { continue }
 
-    paper = square_color(shown, square)
+    paper = square_color(editor, square)
     ink = if cell.ink == paper { paper.ink() } else { cell.ink }
     style = Style { color: terminal_color(ink), background: terminal_color(paper), bold: true }
     frame.put(position.0, position.1, "{cell.char()}", style)
@@ -199,6 +209,25 @@ fn draw_cursor(edit frame: Frame, editor: Editor, viewport: Viewport) {
   }
 
   (column, row) = viewport.text_cell(editor.cursor)
-  frame.put(column, row, square_text(editor.chart(), editor.cursor), highlight)
+  frame.put(column, row, square_text(editor, editor.cursor), highlight)
   frame.cursor = (column, row)
+}
+
+// Frames the area, as far as the corner `last`. This hides nothing that's been drawn, since the top
+// and the bottom are underlines, and the sides take only blank cells.
+fn draw_edges(edit frame: Frame, area: Area, viewport: Viewport, last: Point) {
+  drawn = frame.runs()
+    .map(row => row.flat_map(run => run.text.char_list().map(char => (char, run.style))))
+  (left, top) = viewport.cell(area.left, area.top)
+  (right, bottom) = viewport.cell(area.right, area.bottom)
+  (columns, rows) = viewport.cell(last.x, last.y)
+  (first_column, first_row) = (max(left, left_margin), max(top, top_margin))
+  for row in first_row - 1..min(bottom, rows) {
+    for column in first_column - 1..min(right, columns) {
+      (char, style) = drawn.get(row)?.get(column) else (' ', Style {})
+      is_side = char == ' ' and row >= first_row and (column == left - 1 or column == right - 1)
+      underline = column >= first_column and (row == top - 1 or row == bottom - 1)
+      frame.put(column, row, if is_side { "▕" } else { "{char}" }, Style { ..style, underline })
+    }
+  }
 }

@@ -1,3 +1,4 @@
+import ./chart { Chart }
 import ./samples { Sketch, back, blue, chart_of, full, pink, red }
 import ./stitches { Stitch }
 
@@ -5,8 +6,13 @@ import ./stitches { Stitch }
 data Shown { cells: List<List<(Char, Style)>>, lines: List<Text>, zoom: Zoom }
 
 fn shown_at(whole: Chart, cursor: Point, zoom: Zoom, flagged: Set<Place> = Set()) -> Shown {
-  var editor = Editor(whole), viewport = Viewport { zoom }, frame = Frame.new((56, 26))
+  var editor = Editor(whole)
   editor.jump_to(cursor)
+  shown_for(editor, zoom, flagged)
+}
+
+fn shown_for(editor: Editor, zoom: Zoom, flagged: Set<Place> = Set()) -> Shown {
+  var viewport = Viewport { zoom }, frame = Frame.new((56, 26))
   draw(edit frame, editor, edit viewport, flagged)
   Shown {
     cells: frame.runs()
@@ -79,4 +85,43 @@ test "only the stitches that are flagged stand out" {
   expect board.square(other.place().start()) == ("● ", thread_colors[red])
   (column, row) = board.cell_of(line.place().start())
   expect board.cells[row][column].1.color == terminal_color(attention)
+}
+
+fn boxed(whole: Chart, from: (Int, Int), to: (Int, Int)) -> Editor {
+  var editor = Editor(whole)
+  editor.jump_to(Point { x: from.0, y: from.1 })
+  editor.start_box()
+  editor.jump_to(Point { x: to.0, y: to.1 })
+  editor
+}
+
+// Checks that there's a frame around just these squares.
+fn Shown.expect_frame(self, area: Area) {
+  (left, top) = @cell_of(Point { x: area.left, y: area.top })
+  (right, bottom) = @cell_of(Point { x: area.right, y: area.bottom })
+  for row, cells in @cells {
+    for column, cell in cells {
+      is_between_sides = max(left, left_margin) <= column < right
+      expect cell.1.underline == ([top, bottom].has(row + 1) and is_between_sides)
+      is_side = [left, right].has(column + 1) and max(top, top_margin) <= row < bottom
+      expect cell.0 != if is_side { ' ' } else { '▕' }
+    }
+  }
+}
+
+test "a box is framed and tinted, and hides nothing" (sketches: Sketches, zoom: Zoom) {
+  whole = chart_of(200, 200, sketches.map(each => each.stitch_from(102, 52)))
+  plain = shown_at(whole, past_the_sketches, zoom)
+  marked = shown_for(boxed(whole, (106, 55), (110, 60)), zoom)
+  marked.expect_frame(Area { left: 106, top: 55, right: 111, bottom: 61 })
+  expect marked.lines.map(line => Text(line.replace("▕", " ").trim_end())) == plain.lines
+  for x in 104..110 {
+    bare = Point { x, y: 60 }
+    expect (marked.square(bare).1 != plain.square(bare).1) == (x >= 106)
+  }
+}
+
+test "a box that's larger than the screen has no edge where the screen cuts it off" (zoom: Zoom) {
+  shown_for(boxed(chart_of(200, 200, []), (0, 0), (110, 60)), zoom)
+    .expect_frame(Area { left: 0, top: 0, right: 111, bottom: 61 })
 }
