@@ -17,6 +17,11 @@ pub type Segment { pub readonly from: Point, pub readonly to: Point }
 
 pub Segment is Bytes
 
+// The corners can be in either order, but there can't be another on the line between them.
+pub fn segment_between(a: Point, b: Point) -> Segment {
+  if (a.y, a.x) < (b.y, b.x) { Segment { from: a, to: b } } else { Segment { from: b, to: a } }
+}
+
 // Splits the straight line between two corners into backstitches.
 pub fn segments_between(a: Point, b: Point) -> List<Segment> {
   if a == b { return [] }

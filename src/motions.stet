@@ -1,0 +1,75 @@
+// The ways to carry the grid onto itself, by sliding, mirroring and turning.
+import ./stitches { Coordinate, Place, Point, Slant, Stitch, segment_between }
+
+// Across and down are swapped first, and then either may be mirrored.
+pub data Orientation { swaps: Bool = false, flips_x: Bool = false, flips_y: Bool = false }
+
+pub type Turn = left_to_right | top_to_bottom | clockwise
+
+pub fn Orientation.after(self, turn: Turn) -> Orientation {
+  match turn {
+    :left_to_right => Orientation { ..self, flips_x: not @flips_x }
+    :top_to_bottom => Orientation { ..self, flips_y: not @flips_y }
+    :clockwise => Orientation { swaps: not @swaps, flips_x: not @flips_y, flips_y: @flips_x }
+  }
+}
+
+// Swapping across and down leaves both diagonals as they were, and each mirror exchanges them.
+fn Orientation.slant(self, slant: Slant) -> Slant {
+  if @flips_x == @flips_y { return slant }
+  if slant is :rising { :falling } else { :rising }
+}
+
+// Orients the grid about its first corner, and then slides it.
+pub data Motion { orientation: Orientation, across: Int, down: Int }
+
+// Returns the motion that carries everything back.
+pub fn Motion.inverse(self) -> Motion {
+  Orientation { swaps, flips_x, flips_y } = @orientation
+  (across, down) = (negated_if(not flips_x, @across), negated_if(not flips_y, @down))
+  if not swaps { return Motion { ..self, across, down } }
+  Motion {
+    orientation: Orientation { swaps, flips_x: flips_y, flips_y: flips_x },
+    across: down,
+    down: across,
+  }
+}
+
+fn negated_if(is_negated: Bool, number: Int) -> Int {
+  if is_negated { -number } else { number }
+}
+
+// Where a corner goes, which may be beyond any chart.
+pub fn Motion.corner(self, corner: Point) -> (Int, Int) {
+  (x, y) = if @orientation.swaps { (corner.y, corner.x) } else { (corner.x, corner.y) }
+  (@across + negated_if(@orientation.flips_x, x), @down + negated_if(@orientation.flips_y, y))
+}
+
+fn point(at: (Int, Int)) -> Point? {
+  Point { x: try Coordinate.of(at.0), y: try Coordinate.of(at.1) }
+}
+
+// It's none if the place goes beyond any chart.
+pub fn Motion.place(self, place: Place) -> Place? {
+  match place {
+    :square(square) => {
+      // A mirror puts the square on the other side of what was its top left corner.
+      (x, y) = @corner(square)
+      :square(try point((x - Int(@orientation.flips_x), y - Int(@orientation.flips_y))))
+    }
+    :line(line) =>
+      :line(segment_between(try point(@corner(line.from)), try point(@corner(line.to))))
+  }
+}
+
+// It's none if the stitch goes beyond any chart.
+pub fn Motion.stitch(self, stitch: Stitch) -> Stitch? {
+  Stitch {
+    ..stitch,
+    shape: match (try @place(stitch.place()), stitch.shape) {
+      (:line(line), _) => :back(line)
+      (:square(square), :half(_, slant)) => :half(square, @orientation.slant(slant))
+      (:square(square), _) => :full(square)
+    },
+  }
+}
