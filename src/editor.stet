@@ -6,6 +6,7 @@ import ./areas { Area }
 import ./chart { Chart, Edit }
 import ./history { History }
 import ./palette { Floss, Thread }
+import ./pieces { Piece, Purpose }
 import ./setup { Setup }
 import ./stitches { Kind, Place, Point, Shape, Stitch, segments_between }
 import ./symbols { Symbol }

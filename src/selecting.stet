@@ -1,13 +1,15 @@
-// Boxing part of a chart.
+// Boxing part of a chart, and carrying it somewhere else.
 part of editor
 
-// A box reaches from the square where it was started to the cursor.
-pub type Selection = | box(Point)
+pub type Selection =
+  | box(Point)    // It reaches from this square to the cursor.
+  | piece(Piece)  // Its top left square is at the cursor.
 
-// The squares that the box covers.
+// The squares that the box or the piece covers.
 pub fn Editor.selected_area(self) -> Area? {
   match try @selection {
     :box(start) => areas.between(start, @cursor)
+    :piece(piece) => piece.area(@cursor)
   }
 }
 
@@ -29,12 +31,31 @@ pub fn Editor.box_everything(edit self) -> Bool {
 
 // Erases what the box holds, and ends it.
 pub fn Editor.erase_box(edit self) {
-  area = @selected_area() else return
+  some(:box(start)) = @selection else return
+  area = areas.between(start, @cursor)
   @change_stitches(@chart().by_place.filter_map((place, _) => {
     if area.holds(place) { Edit.erase(place) } else { none }
   }))
 
   @drop_selection()
+}
+
+// Turns the box into a piece. Returns false, and keeps the box, if it holds nothing.
+pub fn Editor.pick_up(edit self, purpose: Purpose) -> Bool {
+  some(:box(start)) = @selection else return false
+  area = areas.between(start, @cursor)
+  @selection = :piece(pieces.pick_up(@history.chart, area, purpose) else return false)
+  @jump_to(Point { x: area.left, y: area.top })
+  true
+}
+
+// Returns false, and changes nothing, if any of the piece's stitches would be off the chart.
+pub fn Editor.put_down(edit self) -> Bool {
+  some(:piece(piece)) = @selection else return false
+  edits = piece.landing(@cursor, @chart()) else return false
+  if piece.purpose is :moving { @drop_selection() }
+  @change_stitches(edits)
+  true
 }
 
 pub fn Editor.drop_selection(edit self) { @selection = none }

@@ -28,7 +28,11 @@ pub fn while_drawing(current: Editor) {
 
 // Names what the keys are working with.
 fn activity(current: Editor) -> Text {
-  if current.selected_area() is some(area) { return "Box, {area.width()} by {area.height()}" }
+  if current.selected_area() is some(area) {
+    title = if current.selection is some(:piece(piece)) { piece.purpose.title } else { "Box" }
+    return "{title}, {area.width()} by {area.height()}"
+  }
+
   current.tool.title + if current.is_pen_down { ", pen down" } else { "" }
 }
 

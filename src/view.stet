@@ -4,6 +4,7 @@ import extra/tui { Event, Key, Style }
 import ./app { App, Message }
 import ./board
 import ./picker { Picker }
+import ./pieces { Purpose }
 import ./review
 import ./setup_form { Form }
 import ./shopping
@@ -76,6 +77,7 @@ fn handle_key(edit state: App, event: Event) -> Bool {
     else => return match state.editor.selection {
       none => handle_drawing_key(edit state, key)
       some(:box(_)) => handle_box_key(edit state, key)
+      some(:piece(_)) => handle_piece_key(edit state, key)
     }
   }
 
@@ -133,7 +135,27 @@ fn handle_drawing_key(edit state: App, key: Key) -> Bool {
 
 fn handle_box_key(edit state: App, key: Key) -> Bool {
   match key {
+    :char('y') => pick_up(edit state, :copying)
+    :char('m') => pick_up(edit state, :moving)
     :delete | :backspace => state.editor.erase_box()
+    :escape => state.editor.drop_selection()
+    else => return false
+  }
+
+  true
+}
+
+fn pick_up(edit state: App, purpose: Purpose) {
+  if not state.editor.pick_up(purpose) {
+    state.message = Message { text: "The box holds nothing." }
+  }
+}
+
+fn handle_piece_key(edit state: App, key: Key) -> Bool {
+  match key {
+    :char(' ') => if not state.editor.put_down() {
+      state.message = Message { text: "Not put down: a stitch would be off the chart." }
+    }
     :escape => state.editor.drop_selection()
     else => return false
   }
@@ -186,7 +208,8 @@ fn hint(state: App) -> Str {
 
   match state.editor.selection {
     none => "Space stitch  x / \\ b e tools  a thread  l lone  p print  ? help  q quit"
-    some(:box(_)) => "Arrows stretch  Delete erase  Esc drop  ? help"
+    some(:box(_)) => "Arrows stretch  y copy  m move  Delete erase  Esc drop  ? help"
+    some(:piece(_)) => "Arrows move  Space put down  Esc drop  ? help"
   }
 }
 

@@ -1,0 +1,61 @@
+// Part of a chart that has been picked up, and what putting it down would do.
+import ./areas { Area }
+import ./chart { Chart, Edit }
+import ./motions { Motion, Orientation }
+import ./stitches { Place, Point, Stitch }
+
+pub table Purpose | title: Str {
+  copying         | "Copy"
+  moving          | "Move"
+}
+
+// A piece shares the chart that it came from and never changes it, so a large one is as quick to
+// carry around as a small one. In its methods, `at` is the square under its top left.
+pub type Piece {
+  pub readonly purpose: Purpose,
+  pub readonly source: Frozen<Chart>,
+  pub readonly box: Area,
+  orientation: Orientation = Orientation {},
+}
+
+// Returns none if the box holds nothing.
+pub fn pick_up(source: Frozen<Chart>, box: Area, purpose: Purpose) -> Piece? {
+  if not source.by_place.any((place, _) => box.holds(place)) { return none }
+  Piece { purpose, source, box }
+}
+
+// The squares that it covers, which may hang over the chart's edge.
+pub fn Piece.area(self, at: Point) -> Area {
+  Area { left: at.x, top: at.y, right: at.x + @box.width(), bottom: at.y + @box.height() }
+}
+
+// Carries the box onto the piece's area.
+fn Piece.motion(self, at: Point) -> Motion {
+  Motion { orientation: @orientation, across: at.x - @box.left, down: at.y - @box.top }
+}
+
+// The piece's own stitch over this place of the chart.
+fn Piece.stitch_over(self, at: Point, place: Place) -> Stitch? {
+  motion = @motion(at)
+  origin = try motion.inverse().place(place)
+  if @box.holds(origin) { motion.stitch(try @source.at(origin)) } else { none }
+}
+
+fn Piece.takes_away(self, place: Place) -> Bool { @purpose is :moving and @box.holds(place) }
+
+// Returns the edits that put it down, or none if any of its stitches would be off the chart.
+pub fn Piece.landing(self, at: Point, onto: Chart) -> List<Edit>? {
+  motion = @motion(at)
+  var edits = List<Edit>()
+  for place, stitch in @source.by_place {
+    if not @box.holds(place) { continue }
+    landed = try motion.stitch(stitch)
+    if not landed.place().fits(onto.setup.width, onto.setup.height) { return none }
+    edits.push(:put(landed))
+
+    // No place gets two edits, or `change_stitches` could leave out the second as needless.
+    if @takes_away(place) and @stitch_over(at, place) is none { edits.push(:erase(place)) }
+  }
+
+  edits
+}
