@@ -63,7 +63,8 @@ pub fn draw(edit frame: Frame, editor: Editor, edit viewport: Viewport, flagged:
 // Returns the first of `shown` squares along a side, so that they take in the `wanted` range,
 // or else just the cursor, with a margin if there's room.
 fn scrolled(first: Int, shown: Int, cursor: Int, wanted: (Int, Int), side: Int) -> Int {
-  (start, end) = if wanted.1 - wanted.0 <= shown { wanted } else { (cursor, cursor + 1) }
+  on_chart = (wanted.0, min(wanted.1, side))
+  (start, end) = if on_chart.1 - on_chart.0 <= shown { on_chart } else { (cursor, cursor + 1) }
   margin = min(2, (shown - (end - start)) / 2)
   first.clamp(end + margin - shown, start - margin).clamp(0, max(side - shown, 0))
 }
@@ -74,8 +75,8 @@ fn Viewport.cell(self, x: Int, y: Int) -> (Int, Int) {
 }
 
 // Like `cell`, but counted from the first corner that's shown.
-fn Viewport.offset(self, corner: Point) -> (Int, Int) {
-  ((corner.x - @left) * @zoom.columns, (corner.y - @top) * @zoom.rows)
+fn Viewport.offset(self, x: Int, y: Int) -> (Int, Int) {
+  ((x - @left) * @zoom.columns, (y - @top) * @zoom.rows)
 }
 
 // The reverse of `offset`.
@@ -98,7 +99,7 @@ fn draw_rulers(edit frame: Frame, viewport: Viewport, right: Int, bottom: Int) {
 
 // Fills the column and the row that hold the last corners, for backstitch there to be drawn on.
 fn draw_selvage(edit frame: Frame, editor: Editor, viewport: Viewport, last: Point) {
-  (columns, rows) = viewport.offset(last)
+  (columns, rows) = viewport.offset(last.x, last.y)
   cells = List.filled_by(rows, row => (columns, row))
     + List.filled_by(columns + 1, column => (column, rows))
   for (column, row) in cells {
@@ -112,7 +113,7 @@ fn draw_selvage(edit frame: Frame, editor: Editor, viewport: Viewport, last: Poi
 fn square_color(editor: Editor, square: Point) -> Rgb {
   is_selected = editor.selected_area() is some(area) and area.has(square)
   cloth = editor.setup().fabric.color.toward(selection_tint, if is_selected { 30 } else { 0 })
-  stitch = editor.chart().at(:square(square))
+  stitch = editor.shown_at(:square(square))
     else return cloth.toward(cloth.ink(), (square.x / 10 + square.y / 10) % 2 * 7)
 
   color = editor.setup().palette.floss(stitch.thread).color
@@ -121,7 +122,7 @@ fn square_color(editor: Editor, square: Point) -> Rgb {
 
 // Returns the two characters that stand for a square.
 fn square_text(editor: Editor, square: Point) -> Text {
-  stitch = editor.chart().at(:square(square)) else return "· "
+  stitch = editor.shown_at(:square(square)) else return "· "
   slant = match stitch.shape {
     :half(_, :rising) => "/"
     :half(_, :falling) => "\\"
@@ -146,7 +147,7 @@ fn draw_square(
 ) {
   paper = if is_flagged { attention } else { square_color(editor, square) }
   var style = Style { ..on(paper), underline: is_flagged }
-  if editor.chart().at(:square(square)) is none {
+  if editor.shown_at(:square(square)) is none {
     style.color = terminal_color(paper.toward(paper.ink(), 35))
   }
 
@@ -168,21 +169,37 @@ fn draw_outline(
   flagged: Set<Place>,
 ) {
   shown = editor.chart()
-  (columns, rows) = viewport.offset(last)
+  (columns, rows) = viewport.offset(last.x, last.y)
   var drawing = Drawing.new<Rgb>(columns + 1, rows + 1)
   for place, stitch in shown.by_place {
     :back(line) = stitch.shape else continue
+    if editor.selection is some(:piece(piece)) and piece.takes_away(place) { continue }
     color = if flagged.has(place) {
       attention
     } else {
       shown.setup.palette.floss(stitch.thread).color
     }
 
-    drawing.line(viewport.offset(line.from), viewport.offset(line.to), color)
+    drawing.line(
+      viewport.offset(line.from.x, line.from.y),
+      viewport.offset(line.to.x, line.to.y),
+      color,
+    )
+  }
+
+  if editor.selection is some(:piece(piece)) {
+    piece.each_backstitch(editor.cursor, (from, to, thread) => {
+      color = shown.setup.palette.floss(thread).color
+      drawing.line(viewport.offset(from.0, from.1), viewport.offset(to.0, to.1), color)
+    })
   }
 
   if editor.anchor is some(anchor) {
-    drawing.line(viewport.offset(anchor), viewport.offset(editor.cursor), attention)
+    drawing.line(
+      viewport.offset(anchor.x, anchor.y),
+      viewport.offset(editor.cursor.x, editor.cursor.y),
+      attention,
+    )
   }
 
   for (column, row), cell in drawing.cells {
@@ -190,7 +207,8 @@ fn draw_outline(
 
     // Up close, a line has room to break for a stitch's symbol.
     position = (left_margin + column, top_margin + row)
-    is_on_symbol = position == viewport.text_cell(square) and shown.at(:square(square)) is not none
+    is_on_symbol =
+      position == viewport.text_cell(square) and editor.shown_at(:square(square)) is not none
     if viewport.zoom is :close and is_on_symbol { continue }
 
     paper = square_color(editor, square)

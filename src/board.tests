@@ -1,5 +1,6 @@
 import ./chart { Chart }
-import ./samples { Sketch, back, blue, chart_of, full, pink, red }
+import ./pieces { Purpose }
+import ./samples { Sketch, back, blue, chart_of, full, half, pink, red }
 import ./stitches { Stitch }
 
 // The cells of a board that has scrolled to the cursor.
@@ -11,8 +12,14 @@ fn shown_at(whole: Chart, cursor: Point, zoom: Zoom, flagged: Set<Place> = Set()
   shown_for(editor, zoom, flagged)
 }
 
-fn shown_for(editor: Editor, zoom: Zoom, flagged: Set<Place> = Set()) -> Shown {
-  var viewport = Viewport { zoom }, frame = Frame.new((56, 26))
+// The board scrolls from where `first` is its top left square.
+fn shown_for(
+  editor: Editor,
+  zoom: Zoom,
+  flagged: Set<Place> = Set(),
+  first: Point = Point { x: 0, y: 0 },
+) -> Shown {
+  var viewport = Viewport { zoom, left: first.x, top: first.y }, frame = Frame.new((56, 26))
   draw(edit frame, editor, edit viewport, flagged)
   Shown {
     cells: frame.runs()
@@ -124,4 +131,49 @@ test "a box is framed and tinted, and hides nothing" (sketches: Sketches, zoom: 
 test "a box that's larger than the screen has no edge where the screen cuts it off" (zoom: Zoom) {
   shown_for(boxed(chart_of(200, 200, []), (0, 0), (110, 60)), zoom)
     .expect_frame(Area { left: 0, top: 0, right: 111, bottom: 61 })
+}
+
+type Nudge = Int where 0 <= it <= 3
+
+test "a floating piece is framed, and shows the chart as Space would leave it" (
+  sketches: Sketches,
+  purpose: Purpose,
+  across: Nudge,
+  down: Nudge,
+  zoom: Zoom,
+) {
+  all = sketches.map(each => each.stitch_from(102, 52)) + [half(103, 53, blue)]
+  var editor = boxed(chart_of(111, 61, all), (102, 52), (107, 56))
+  expect editor.pick_up(purpose)
+  editor.move(across, down)
+  area = editor.selected_area() else panic("a piece has an area")
+  floating = shown_for(editor, zoom, first: past_the_sketches)
+  floating.expect_frame(area)
+
+  // A box in the same place is marked in the same way.
+  expect editor.put_down()
+  reboxed = boxed(editor.chart(), (area.right - 1, area.bottom - 1), (area.left, area.top))
+  landed = shown_for(reboxed, zoom, first: past_the_sketches)
+  expect floating.lines == landed.lines
+  expect floating.cells.map(row => row.map(cell => cell.1.background))
+    == landed.cells.map(row => row.map(cell => cell.1.background))
+}
+
+test "a floating backstitch has its own color, over the one that it would replace" {
+  lines: List<Stitch> = [back((107, 59), (108, 59), blue), back((108, 59), (109, 59), pink)]
+  var editor = boxed(chart_of(200, 200, lines), (107, 58), (107, 58))
+  expect editor.pick_up(:copying)
+  editor.move(1, 0)
+  board = shown_for(editor, each(Zoom.all))
+  (column, row) = board.cell_of(Point { x: 108, y: 59 })
+  expect board.cells[row][column].1.color == thread_colors[blue]
+}
+
+test "the board scrolls to show all of a piece that fits" {
+  var editor = boxed(chart_of(200, 200, [full(0, 0, red)]), (0, 0), (11, 10))
+  expect editor.pick_up(:copying)
+  editor.move(102, 52)
+  board = shown_for(editor, each(Zoom.all))
+  board.expect_frame(Area { left: 102, top: 52, right: 114, bottom: 63 })
+  expect board.lines.sum(line => line.count("▕")) == 2 * 11 * board.zoom.rows
 }

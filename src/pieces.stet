@@ -3,6 +3,7 @@ import ./areas { Area }
 import ./chart { Chart, Edit }
 import ./motions { Motion, Orientation }
 import ./stitches { Place, Point, Stitch }
+import ./symbols { Symbol }
 
 pub table Purpose | title: Str {
   copying         | "Copy"
@@ -41,7 +42,23 @@ fn Piece.stitch_over(self, at: Point, place: Place) -> Stitch? {
   if @box.holds(origin) { motion.stitch(try @source.at(origin)) } else { none }
 }
 
-fn Piece.takes_away(self, place: Place) -> Bool { @purpose is :moving and @box.holds(place) }
+pub fn Piece.takes_away(self, place: Place) -> Bool { @purpose is :moving and @box.holds(place) }
+
+// What this place of the chart would hold once the piece was put down.
+pub fn Piece.preview(self, at: Point, onto: Chart, place: Place) -> Stitch? {
+  if not place.fits(onto.setup.width, onto.setup.height) { return none }
+  @stitch_over(at, place) else if @takes_away(place) { none } else { onto.at(place) }
+}
+
+// Gives the ends and the thread of each of its backstitches, even those that are off the chart.
+pub fn Piece.each_backstitch(self, at: Point, visit: fn((Int, Int), (Int, Int), Symbol)) {
+  motion = @motion(at)
+  for place, stitch in @source.by_place {
+    if place is :line(line) and @box.holds(place) {
+      visit(motion.corner(line.from), motion.corner(line.to), stitch.thread)
+    }
+  }
+}
 
 // Returns the edits that put it down, or none if any of its stitches would be off the chart.
 pub fn Piece.landing(self, at: Point, onto: Chart) -> List<Edit>? {

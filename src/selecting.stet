@@ -13,6 +13,12 @@ pub fn Editor.selected_area(self) -> Area? {
   }
 }
 
+// What she's shown at this place. While a piece floats, that's what Space would leave there.
+pub fn Editor.shown_at(self, place: Place) -> Stitch? {
+  some(:piece(piece)) = @selection else return @chart().at(place)
+  piece.preview(@cursor, @chart(), place)
+}
+
 pub fn Editor.start_box(edit self) {
   // A corner on the chart's right or bottom edge has no square of its own.
   start = Point { x: min(@cursor.x, @setup().width - 1), y: min(@cursor.y, @setup().height - 1) }
