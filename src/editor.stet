@@ -5,6 +5,7 @@ part selecting
 import ./areas { Area }
 import ./chart { Chart, Edit }
 import ./history { History }
+import ./motions { Turn }
 import ./palette { Floss, Thread }
 import ./pieces { Piece, Purpose }
 import ./setup { Setup }

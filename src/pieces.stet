@@ -1,7 +1,7 @@
 // Part of a chart that has been picked up, and what putting it down would do.
 import ./areas { Area }
 import ./chart { Chart, Edit }
-import ./motions { Motion, Orientation }
+import ./motions { Motion, Orientation, Turn }
 import ./stitches { Place, Point, Stitch }
 import ./symbols { Symbol }
 
@@ -11,7 +11,7 @@ pub table Purpose | title: Str {
 }
 
 // A piece shares the chart that it came from and never changes it, so a large one is as quick to
-// carry around as a small one. In its methods, `at` is the square under its top left.
+// carry or turn as a small one. In its methods, `at` is the square under its top left.
 pub type Piece {
   pub readonly purpose: Purpose,
   pub readonly source: Frozen<Chart>,
@@ -25,14 +25,26 @@ pub fn pick_up(source: Frozen<Chart>, box: Area, purpose: Purpose) -> Piece? {
   Piece { purpose, source, box }
 }
 
+pub fn Piece.turned(self, turn: Turn) -> Piece {
+  Piece { ..self, orientation: @orientation.after(turn) }
+}
+
 // The squares that it covers, which may hang over the chart's edge.
 pub fn Piece.area(self, at: Point) -> Area {
-  Area { left: at.x, top: at.y, right: at.x + @box.width(), bottom: at.y + @box.height() }
+  var width = @box.width(), height = @box.height()
+  if @orientation.swaps { swap(edit width, edit height) }
+  Area { left: at.x, top: at.y, right: at.x + width, bottom: at.y + height }
 }
 
 // Carries the box onto the piece's area.
 fn Piece.motion(self, at: Point) -> Motion {
-  Motion { orientation: @orientation, across: at.x - @box.left, down: at.y - @box.top }
+  area = @area(at)
+  (x, y) = if @orientation.swaps { (@box.top, @box.left) } else { (@box.left, @box.top) }
+  Motion {
+    orientation: @orientation,
+    across: if @orientation.flips_x { area.right + x } else { area.left - x },
+    down: if @orientation.flips_y { area.bottom + y } else { area.top - y },
+  }
 }
 
 // The piece's own stitch over this place of the chart.

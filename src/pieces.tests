@@ -1,6 +1,7 @@
 // Pieces, as she uses them from the keyboard.
 import ./motif { black, box_motif, motif, with_motif }
-import ./samples { chart_of, full, red }
+import ./samples { back, chart_of, falling, full, red }
+import ./stitcher
 import ./symbols { Symbol }
 import ./typing { Sitting, delete, down, escape, far_right, far_down, left, right, up }
 
@@ -62,4 +63,66 @@ test "keys that aren't a piece's do nothing, and Esc gives back her tool and thr
   expect sitting.press("z") != screen and sitting.press("z") == screen
   expect sitting.press(escape).contains("Half stitch /") and sitting.selection().contains("310")
   expect sitting.state.request is none and sitting.has_just(motif())
+}
+
+test "a copy can be mirrored, and the printed key counts every copy" {
+  var sitting = with_motif()
+  expect sitting.press(box_motif).contains("3 by 2")
+  _ = sitting.press("y{far_right} {far_right}h {escape}")
+  mirrored: List<Stitch> = [
+    full(22, 0, red),
+    falling(21, 0, red),
+    full(22, 1, black),
+    back((20, 1), (22, 2), black),
+  ]
+  expect sitting.has_just(motif() + motif(10) + mirrored)
+
+  key = stitcher.printed(sitting.chart()).filter(leaf => leaf.label("Key") is not none)
+  words = key[0].labels.map(label => label.text).join("|")
+  expect words.contains("|DMC 321|Red|3|3|") and words.contains("|DMC 310|Black|3|3|")
+  expect words.contains("|12 stitches in all|6|3|3")
+  expect sitting.press("u").contains(" 8 stitches") and sitting.press("u").contains(" 4 stitches")
+}
+
+test "o turns a piece clockwise, and leaves its top left where it is" {
+  var sitting = with_motif()
+  expect sitting.press("{box_motif}mo").contains("Move, 2 by 3")
+  _ = sitting.press(" ")
+  expect sitting.has_just([
+    full(0, 0, black),
+    full(1, 0, red),
+    falling(1, 1, red),
+    back((0, 1), (1, 3), black),
+  ])
+}
+
+test "v mirrors a piece top to bottom" {
+  var sitting = with_motif()
+  _ = sitting.press("{box_motif}mv ")
+  expect sitting.has_just([
+    full(0, 0, black),
+    full(0, 1, red),
+    falling(1, 1, red),
+    back((1, 0), (3, 1), black),
+  ])
+}
+
+test "a piece that lands as it was is no step of undo" {
+  var sitting = with_motif()
+  _ = sitting.press("{box_motif}m{each("oooo", "hh", "vv", "hvoo")} ")
+  expect sitting.has_just(motif())
+  _ = sitting.press("u")
+  expect sitting.has_just(motif()[..3])
+}
+
+test "= centers a piece, with the odd square of margin to the right" {
+  var sitting = with_motif()
+  _ = sitting.press("Vm= ")
+  expect sitting.has_just(motif(18, 29))
+}
+
+test "= starts a piece that's too wide at the first column" {
+  var sitting = with_motif()
+  screen = sitting.press("{box_motif}{far_down.repeat(5)}y{far_right}o=")
+  expect screen.contains("Copy, 52 by 3") and screen.contains("Column 1, row 29")
 }

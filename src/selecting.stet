@@ -55,6 +55,20 @@ pub fn Editor.pick_up(edit self, purpose: Purpose) -> Bool {
   true
 }
 
+pub fn Editor.turn_piece(edit self, turn: Turn) {
+  if @selection is some(:piece(piece)) { @selection = :piece(piece.turned(turn)) }
+}
+
+// An odd square of margin goes to the right or below, and a side that's too long gets no margin.
+pub fn Editor.center_piece(edit self) {
+  some(:piece(piece)) = @selection else return
+  area = piece.area(@cursor)
+  @jump_to(Point {
+    x: max(@setup().width - area.width(), 0) / 2,
+    y: max(@setup().height - area.height(), 0) / 2,
+  })
+}
+
 // Returns false, and changes nothing, if any of the piece's stitches would be off the chart.
 pub fn Editor.put_down(edit self) -> Bool {
   some(:piece(piece)) = @selection else return false

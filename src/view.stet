@@ -153,6 +153,10 @@ fn pick_up(edit state: App, purpose: Purpose) {
 
 fn handle_piece_key(edit state: App, key: Key) -> Bool {
   match key {
+    :char('h') => state.editor.turn_piece(:left_to_right)
+    :char('v') => state.editor.turn_piece(:top_to_bottom)
+    :char('o') => state.editor.turn_piece(:clockwise)
+    :char('=') => state.editor.center_piece()
     :char(' ') => if not state.editor.put_down() {
       state.message = Message { text: "Not put down: a stitch would be off the chart." }
     }
@@ -209,7 +213,7 @@ fn hint(state: App) -> Str {
   match state.editor.selection {
     none => "Space stitch  x / \\ b e tools  a thread  l lone  p print  ? help  q quit"
     some(:box(_)) => "Arrows stretch  y copy  m move  Delete erase  Esc drop  ? help"
-    some(:piece(_)) => "Arrows move  Space put down  Esc drop  ? help"
+    some(:piece(_)) => "Arrows move  h v mirror  o turn  = center  Space put down  Esc drop  ? help"
   }
 }
 
