@@ -33,6 +33,8 @@ pub type Editor {
   pub readonly anchor: Point? = none,
   // While there is one, the tool is set aside.
   pub readonly selection: Selection? = none,
+  // The thread that was in the needle when the piece was picked up.
+  waiting_thread: Symbol? = none,
 }
 
 pub fn Editor.new(take start: Chart) -> Editor { Editor { history: History(start) } }
@@ -160,6 +162,7 @@ pub fn Editor.undo(edit self) -> Bool {
   is_undone = @history.undo()
   @lift()
   @settle()
+  @settle_piece()
   is_undone
 }
 
@@ -167,6 +170,7 @@ pub fn Editor.redo(edit self) -> Bool {
   is_redone = @history.redo()
   @lift()
   @settle()
+  @settle_piece()
   is_redone
 }
 

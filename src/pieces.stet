@@ -16,13 +16,20 @@ pub type Piece {
   pub readonly purpose: Purpose,
   pub readonly source: Frozen<Chart>,
   pub readonly box: Area,
+  // The threads of its stitches.
+  pub readonly threads: Set<Symbol>,
   orientation: Orientation = Orientation {},
 }
 
 // Returns none if the box holds nothing.
 pub fn pick_up(source: Frozen<Chart>, box: Area, purpose: Purpose) -> Piece? {
-  if not source.by_place.any((place, _) => box.holds(place)) { return none }
-  Piece { purpose, source, box }
+  var threads = Set<Symbol>()
+  for place, stitch in source.by_place {
+    if box.holds(place) { threads.add(stitch.thread) }
+  }
+
+  if threads.is_empty() { return none }
+  Piece { purpose, source, box, threads }
 }
 
 pub fn Piece.turned(self, turn: Turn) -> Piece {

@@ -1,9 +1,11 @@
 // Pieces, as she uses them from the keyboard.
 import ./motif { black, box_motif, motif, with_motif }
-import ./samples { back, chart_of, falling, full, red }
+import ./samples { back, blue, chart_of, falling, full, red }
 import ./stitcher
 import ./symbols { Symbol }
-import ./typing { Sitting, delete, down, escape, far_right, far_down, left, right, up }
+import ./typing {
+  Sitting, clear, delete, down, escape, far_down, far_right, left, new_chart, right, up,
+}
 
 const rose: Symbol = 2
 
@@ -125,4 +127,52 @@ test "= starts a piece that's too wide at the first column" {
   var sitting = with_motif()
   screen = sitting.press("{box_motif}{far_down.repeat(5)}y{far_right}o=")
   expect screen.contains("Copy, 52 by 3") and screen.contains("Column 1, row 29")
+}
+
+test "a copy floats through undo and redo, until that takes away one of its threads" {
+  var sitting = new_chart()
+  expect sitting.press("a335\r vy{right} ").contains(" 2 stitches")
+  for (key, count) in [("u", 1), ("r", 2), ("u", 1), ("u", 0)] {
+    screen = sitting.press(key)
+    expect screen.contains(" {count} stitch") and screen.contains("Copy, 1 by 1")
+  }
+
+  screen = sitting.press("u")
+  expect screen.contains("dropped, since that took away one of its threads")
+  expect sitting.state.editor.selection is none
+}
+
+test "a redo can take a copy's thread away too" {
+  var sitting = Sitting(chart_of(4, 2, [full(0, 0, blue)]))
+  expect sitting.press("3{delete}-a310\ruuuvyr").contains("Copy, 1 by 1")
+  expect sitting.press("r").contains("dropped") and sitting.state.editor.selection is none
+}
+
+test "a copy lands after its originals, or a change of their color, have been undone" {
+  var sitting = new_chart()
+  expect sitting.press(" c335\rvyuuu").contains("Nothing to undo.")
+  _ = sitting.press("{right} ")
+  expect sitting.has_just([full(1, 0, red)]) and sitting.selection().contains("321")
+}
+
+test "u and r do nothing during a move" {
+  var sitting = with_motif()
+  screen = sitting.press("fu{box_motif}m{right}")
+  expect sitting.press(each("u", "r")) == screen and sitting.has_just(motif())
+}
+
+test "a copy's top left stays on a chart that an undo shrinks" {
+  var sitting = Sitting(chart_of(4, 2, [full(0, 0, red)]))
+  expect sitting.press("s{down}{clear}20\rbvy{far_right}u").contains("Column 4, row 1")
+  _ = sitting.press(" ")
+  expect sitting.has_just([full(0, 0, red), full(3, 0, red)])
+}
+
+test "she gets her thread back, though undo and redo have changed the palette under the copy" {
+  (before, meanwhile, thread) = each(("2-", "u", "Blue"), ("a310\r", "ur", "Black"))
+  var sitting = Sitting(chart_of(4, 2, [full(0, 0, red)]))
+  _ = sitting.press(before)
+  expect sitting.selection().contains(thread)
+  _ = sitting.press("vy{meanwhile}{escape}")
+  expect sitting.selection().contains(thread)
 }

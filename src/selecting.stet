@@ -51,6 +51,7 @@ pub fn Editor.pick_up(edit self, purpose: Purpose) -> Bool {
   some(:box(start)) = @selection else return false
   area = areas.between(start, @cursor)
   @selection = :piece(pieces.pick_up(@history.chart, area, purpose) else return false)
+  @waiting_thread = @thread()?.symbol
   @jump_to(Point { x: area.left, y: area.top })
   true
 }
@@ -79,3 +80,13 @@ pub fn Editor.put_down(edit self) -> Bool {
 }
 
 pub fn Editor.drop_selection(edit self) { @selection = none }
+
+// An undo or a redo can shift the palette under a floating piece, or take one of its threads away.
+// That thread's symbol could then go to another, so the piece has to be dropped at once.
+fn Editor.settle_piece(edit self) {
+  some(:piece(piece)) = @selection else return
+  if not piece.threads.all(thread => @setup().palette.has(thread)) { @drop_selection() }
+  if @waiting_thread is some(thread) and @setup().palette.has(thread) {
+    @selected = @setup().palette.position(thread)
+  }
+}

@@ -77,7 +77,7 @@ fn handle_key(edit state: App, event: Event) -> Bool {
     else => return match state.editor.selection {
       none => handle_drawing_key(edit state, key)
       some(:box(_)) => handle_box_key(edit state, key)
-      some(:piece(_)) => handle_piece_key(edit state, key)
+      some(:piece(piece)) => handle_piece_key(edit state, key, piece.purpose)
     }
   }
 
@@ -151,7 +151,7 @@ fn pick_up(edit state: App, purpose: Purpose) {
   }
 }
 
-fn handle_piece_key(edit state: App, key: Key) -> Bool {
+fn handle_piece_key(edit state: App, key: Key, purpose: Purpose) -> Bool {
   match key {
     :char('h') => state.editor.turn_piece(:left_to_right)
     :char('v') => state.editor.turn_piece(:top_to_bottom)
@@ -159,6 +159,14 @@ fn handle_piece_key(edit state: App, key: Key) -> Bool {
     :char('=') => state.editor.center_piece()
     :char(' ') => if not state.editor.put_down() {
       state.message = Message { text: "Not put down: a stitch would be off the chart." }
+    }
+    :char('u') | :char('r') if purpose is :copying => {
+      _ = handle_drawing_key(edit state, key)
+      if state.editor.selection is none {
+        state.message = Message {
+          text: "The piece was dropped, since that took away one of its threads.",
+        }
+      }
     }
     :escape => state.editor.drop_selection()
     else => return false
@@ -213,6 +221,8 @@ fn hint(state: App) -> Str {
   match state.editor.selection {
     none => "Space stitch  x / \\ b e tools  a thread  l lone  p print  ? help  q quit"
     some(:box(_)) => "Arrows stretch  y copy  m move  Delete erase  Esc drop  ? help"
+    some(:piece(piece)) if piece.purpose is :copying =>
+      "Arrows move  h v mirror  o turn  = center  Space put down  u r undo  Esc drop"
     some(:piece(_)) => "Arrows move  h v mirror  o turn  = center  Space put down  Esc drop  ? help"
   }
 }
