@@ -20,11 +20,15 @@ const help_lines = [
   ("d  f", "pen down to draw while moving, fill an area"),
   ("[  ]  1-9  i", "choose a thread, or take the one at the cursor"),
   ("a  c  -", "add a thread, change its color, remove it"),
+  ("v  V", "start a box for arrows to stretch, or box every stitch"),
+  ("y  m  Delete", "box: pick it up to copy or to move, or erase it"),
+  ("h  v  o  =", "piece: mirror left-right, top-bottom, turn, center"),
+  ("Space  Esc", "put the piece down, or drop a box or a piece"),
   ("s", "set up the chart and the fabric"),
   ("l", "go through the lone stitches"),
   ("t", "show the totals and the shopping list"),
   ("p", "print to a PDF file"),
-  ("u  r", "undo, redo"),
+  ("u  r", "undo, redo, even while a copy floats"),
   ("z", "zoom"),
   ("q", "quit. The chart is saved as you work"),
 ]
@@ -228,7 +232,7 @@ fn hint(state: App) -> Str {
 }
 
 fn help(edit state: App) {
-  ui.dialog("help", "Keys", width: :fixed(68), () => {
+  ui.dialog("help", "Keys", width: :fixed(76), () => {
     for (keys, meaning) in help_lines { ui.label(keys.pad_end(15) + meaning) }
     if ui.is_pressed(:escape) or ui.is_pressed(:char('?')) or ui.is_pressed(:char('q')) {
       state.screen = :drawing

@@ -37,9 +37,25 @@ test "keys don't draw while the help is open" {
   expect not sitting.press(escape).contains("undo, redo") and sitting.chart().stitches().is_empty()
 }
 
+test "the whole help can be read at 80 by 24" {
+  var sitting = new_chart()
+  lines = sitting.press("?").lines().map(line => Text(line))
+  for (keys, meaning) in help_lines {
+    expect lines.any(line => line.contains(keys) and line.contains(meaning))
+  }
+}
+
+test "the whole hint for a box or a piece can be read at 80 by 24" {
+  (keys, words) = each(("v", "y copy"), ("vy", "u r undo"), ("vm", "Space put down"))
+  var sitting = new_chart()
+  screen = sitting.press(" {keys}")
+  expect screen.contains(hint(sitting.state)) and screen.contains(words)
+}
+
 test "a screen of any size can be drawn" (columns: u8, rows: u8, is_close: Bool) {
   var sitting = Sitting(chart_of(30, 30, []), (Int(columns), Int(rows)))
   _ = sitting.press(far_right + if is_close { "z" } else { "" })
+  for keys in [" v{far_right}", "y{far_right}"] { _ = sitting.press(keys) }
 }
 
 test "backstitch is drawn from corner to corner, and along the chart's far edges" {
@@ -124,6 +140,15 @@ const some_keys: List<Str> = [
   "r",
   "z",
   "?",
+  "v",
+  "V",
+  "y",
+  "m",
+  "Vy",
+  "Vm",
+  "h",
+  "o",
+  "=",
 ]
 
 test "no keys crash the screen, and what they draw can be printed" (choices: List<u8>) {
