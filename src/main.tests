@@ -6,8 +6,9 @@ import extra/tui
 import server/scenarios {
   HostProcess, becomes_true, main_host, read_file, read_file_bytes, start_command, write_file,
 }
+import ./motif { box_motif, draw_motif }
 import ./paper { Leaf }
-import ./typing { clear, right }
+import ./typing { clear, far_right, right }
 
 fn screen(program: HostProcess) -> Text {
   var pane = tui.Pane.new(80, 24, 0)
@@ -388,5 +389,41 @@ test "a print warns of just the title and the threads that have gained a ? on pa
     }
 
     expect quit(program, "q") == 0
+  })
+}
+
+test "a box or a piece leaves the file alone, however the program ends" with scenarios {
+  how = each("q", "Q", "\x03", "terminate", "kill")
+  (keys, title, first_row) = each(
+    ("m{far_right}", "Move", "· · · · · · · · · ·▕● ●/·▕· "),
+    ("y{far_right}", "Copy", "● ●/· · · · · · · ·▕● ●/·▕· "),
+    ("", "Box", "▕● ●/·▕· · "),
+  )
+
+  scenarios.run(main, autostart: false, () => {
+    expect quit(start("a.stitch", " 0 stitches"), "{draw_motif}q") == 0
+    saved = read_file_bytes("a.stitch")
+
+    program = start("a.stitch", " 4 stitches")
+    press(program, "{box_motif}{keys}\r", "{title}, 3 by 2")
+    _ = tasks.sleep(3s)
+    expect screen(program).lines()[1].trim().starts_with(first_row)
+    match how {
+      "terminate" => program.signal(:term)
+      "kill" => program.signal(:kill)
+      else => expect quit(program, how) == if how == "\x03" { 130 } else { 0 }
+    }
+
+    _ = program.wait_for_exit(5s)
+    expect read_file_bytes("a.stitch") == saved
+    expect quit(start("a.stitch", " 4 stitches"), "q") == 0
+  })
+}
+
+test "a save while a move floats has the stitches where they were" with scenarios {
+  scenarios.run(main, autostart: false, () => {
+    expect quit(start("a.stitch", " 0 stitches"), "{draw_motif}q") == 0
+    expect quit(start("b.stitch", " 0 stitches"), "{draw_motif}{box_motif}m{far_right}\rq") == 0
+    expect read_file_bytes("b.stitch") == read_file_bytes("a.stitch")
   })
 }

@@ -17,10 +17,12 @@ pub fn motif(x: Int = 0, y: Int = 0) -> List<Stitch> {
 }
 
 // Draws it on a new chart. That leaves her at the first square, with the full stitch in black.
+pub const draw_motif =
+  " {right}/ a310\rx{left}{down} b{right}{down} {right}{right}{up} x{left}{left}{left}{up}"
+
 pub fn with_motif() -> Sitting {
   var sitting = new_chart()
-  _ = sitting.press(" {right}/ a310\rx{left}{down} b{right}{down} {right}{right}{up} ")
-  _ = sitting.press("x{left.repeat(3)}{up}")
+  _ = sitting.press(draw_motif)
   expect sitting.has_just(motif())
   sitting
 }
