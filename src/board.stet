@@ -5,7 +5,7 @@ import ./braille { Drawing }
 import ./editor { Editor }
 import ./shades { Rgb, hex }
 import ./stitches { Place, Point }
-import ./symbols
+import ./symbols { Symbol }
 
 // How many columns and rows of the terminal a square takes.
 pub table Zoom | columns: Int | rows: Int {
@@ -170,27 +170,23 @@ fn draw_outline(
 ) {
   shown = editor.chart()
   (columns, rows) = viewport.offset(last.x, last.y)
-  var drawing = Drawing.new<Rgb>(columns + 1, rows + 1)
+
+  // A line's ink is its thread, or none if it stands out. Few lines are on the screen, so colors
+  // are looked up afterward.
+  var drawing = Drawing.new<Symbol?>(columns + 1, rows + 1)
   for place, stitch in shown.by_place {
     :back(line) = stitch.shape else continue
     if editor.selection is some(:piece(piece)) and piece.takes_away(place) { continue }
-    color = if flagged.has(place) {
-      attention
-    } else {
-      shown.setup.palette.floss(stitch.thread).color
-    }
-
     drawing.line(
       viewport.offset(line.from.x, line.from.y),
       viewport.offset(line.to.x, line.to.y),
-      color,
+      if flagged.has(place) { none } else { stitch.thread },
     )
   }
 
   if editor.selection is some(:piece(piece)) {
     piece.each_backstitch(editor.cursor, (from, to, thread) => {
-      color = shown.setup.palette.floss(thread).color
-      drawing.line(viewport.offset(from.0, from.1), viewport.offset(to.0, to.1), color)
+      drawing.line(viewport.offset(from.0, from.1), viewport.offset(to.0, to.1), thread)
     })
   }
 
@@ -198,7 +194,7 @@ fn draw_outline(
     drawing.line(
       viewport.offset(anchor.x, anchor.y),
       viewport.offset(editor.cursor.x, editor.cursor.y),
-      attention,
+      none,
     )
   }
 
@@ -212,7 +208,13 @@ fn draw_outline(
     if viewport.zoom is :close and is_on_symbol { continue }
 
     paper = square_color(editor, square)
-    ink = if cell.ink == paper { paper.ink() } else { cell.ink }
+    color = if cell.ink is some(thread) {
+      shown.setup.palette.floss(thread).color
+    } else {
+      attention
+    }
+
+    ink = if color == paper { paper.ink() } else { color }
     style = Style { color: terminal_color(ink), background: terminal_color(paper), bold: true }
     frame.put(position.0, position.1, "{cell.char()}", style)
   }

@@ -2,7 +2,7 @@
 import ./areas { Area }
 import ./chart { Chart, Edit }
 import ./motions { Motion, Orientation, Turn }
-import ./stitches { Place, Point, Stitch }
+import ./stitches { Place, Point, Segment, Stitch }
 import ./symbols { Symbol }
 
 pub table Purpose | title: Str {
@@ -18,18 +18,22 @@ pub type Piece {
   pub readonly box: Area,
   // The threads of its stitches.
   pub readonly threads: Set<Symbol>,
+  // Its backstitches as they lay in the box, for the screen to draw without searching the chart.
+  outline: Frozen<List<(Segment, Symbol)>>,
   orientation: Orientation = Orientation {},
 }
 
 // Returns none if the box holds nothing.
 pub fn pick_up(source: Frozen<Chart>, box: Area, purpose: Purpose) -> Piece? {
-  var threads = Set<Symbol>()
+  var threads = Set<Symbol>(), outline = List<(Segment, Symbol)>()
   for place, stitch in source.by_place {
-    if box.holds(place) { threads.add(stitch.thread) }
+    if not box.holds(place) { continue }
+    threads.add(stitch.thread)
+    if place is :line(line) { outline.push((line, stitch.thread)) }
   }
 
   if threads.is_empty() { return none }
-  Piece { purpose, source, box, threads }
+  Piece { purpose, source, box, threads, outline: Frozen.of(outline) }
 }
 
 pub fn Piece.turned(self, turn: Turn) -> Piece {
@@ -72,10 +76,8 @@ pub fn Piece.preview(self, at: Point, onto: Chart, place: Place) -> Stitch? {
 // Gives the ends and the thread of each of its backstitches, even those that are off the chart.
 pub fn Piece.each_backstitch(self, at: Point, visit: fn((Int, Int), (Int, Int), Symbol)) {
   motion = @motion(at)
-  for place, stitch in @source.by_place {
-    if place is :line(line) and @box.holds(place) {
-      visit(motion.corner(line.from), motion.corner(line.to), stitch.thread)
-    }
+  for (line, thread) in @outline.value {
+    visit(motion.corner(line.from), motion.corner(line.to), thread)
   }
 }
 
