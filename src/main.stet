@@ -133,7 +133,10 @@ fn State.serve(edit self, path: Path, pdf_path: Path) {
     last State.save returned _ or last chart_file.rescue returned _
   }
 
-  if not @is_saved() and ui.every("save", save_interval) { @save_or_warn(path) }
+  // Saving the largest chart takes longer than an arrow may, so under a piece it's done as part of
+  // the key that called for it. A save that has failed waits for the timer.
+  is_urgent = @app.editor.selection is some(:piece(_)) and @app.warning.is_empty()
+  if not @is_saved() and (is_urgent or ui.every("save", save_interval)) { @save_or_warn(path) }
   match @app.request.take() else return {
     :print => {
       // Even an untouched chart is saved first, so that its file can be recognized under any name.

@@ -427,3 +427,27 @@ test "a save while a move floats has the stitches where they were" with scenario
     expect read_file_bytes("b.stitch") == read_file_bytes("a.stitch")
   })
 }
+
+test "under a piece, a change is saved at once, so that no arrow has to wait for it"
+    with scenarios {
+  (keys, expected) = each(("", " 1 stitch"), ("{right} ", " 2 stitches"), ("u", " 0 stitches"))
+  scenarios.run(main, autostart: false, () => {
+    program = start("a.stitch", " 0 stitches")
+    press(program, " vy{keys}", expected)
+    _ = tasks.sleep(100ms)
+    program.signal(:kill)
+    expect quit(start("a.stitch", expected), "q") == 0
+  })
+}
+
+test "a save that fails under a piece says so, and is tried again" with scenarios {
+  scenarios.run(main, autostart: false, () => {
+    program = start("a.stitch", " 0 stitches")
+    main_host().edit_disk(disk => disk.free_bytes = 0)
+    press(program, " vy{right} ", "Not saved")
+    main_host().edit_disk(disk => disk.free_bytes = 1 << 30)
+    press(program, "", "Space put down")
+    program.signal(:kill)
+    expect quit(start("a.stitch", " 2 stitches"), "q") == 0
+  })
+}
