@@ -1,49 +1,8 @@
 #!/usr/bin/env python3
 """Fills, reviews, prints and reopens the largest chart in the built program, and reads its PDF."""
-import fcntl
-import os
-import pty
 import re
-import select
-import struct
-import termios
-import time
 
-SIDE = 999
-RIGHT, DOWN, CLEAR, REDRAW = "\x1b[C", "\x1b[B", "\x15", "\x0c"
-
-
-class Program:
-    def __init__(self):
-        self.pid, self.terminal = pty.fork()
-        if self.pid == 0:
-            fcntl.ioctl(0, termios.TIOCSWINSZ, struct.pack("HHHH", 24, 80, 0, 0))
-            program = os.environ["PROGRAM"]
-            os.execve(program, [program, "big.stitch"], {"TERM": "xterm-256color"})
-
-    def press(self, keys, expected):
-        """Types the keys, and waits for the screen to show the text."""
-        started, output = time.time(), b""
-        os.write(self.terminal, keys.encode())
-        while expected.encode() not in output:
-            assert time.time() - started < 120, f"never showed {expected}: {output[-2000:]}"
-            if select.select([self.terminal], [], [], 0.2)[0]:
-                output += os.read(self.terminal, 1 << 16)
-            elif output:
-                # Only the cells that change are sent, so ask for all of them.
-                output = b""
-                os.write(self.terminal, REDRAW.encode())
-        print(f"{time.time() - started:5.1f} s  {expected}")
-
-    def quit(self):
-        os.write(self.terminal, b"q")
-        try:
-            while os.read(self.terminal, 1 << 16):
-                pass
-        except OSError:
-            pass  # That's how a terminal reports its end.
-        assert os.waitpid(self.pid, 0)[1] == 0
-
+from driver import CLEAR, DOWN, RIGHT, SIDE, Program
 
 first = Program()
 first.press("", "0 stitches")

@@ -1,0 +1,50 @@
+"""Types into the built program, PROGRAM, on a terminal of its own."""
+import fcntl
+import os
+import pty
+import select
+import struct
+import termios
+import time
+
+SIDE = 999
+UP, DOWN, RIGHT, LEFT, CLEAR, REDRAW = "\x1b[A", "\x1b[B", "\x1b[C", "\x1b[D", "\x15", "\x0c"
+
+
+class Program:
+    def __init__(self):
+        self.pid, self.terminal = pty.fork()
+        if self.pid == 0:
+            fcntl.ioctl(0, termios.TIOCSWINSZ, struct.pack("HHHH", 24, 80, 0, 0))
+            program = os.environ["PROGRAM"]
+            os.execve(program, [program, "big.stitch"], {"TERM": "xterm-256color"})
+
+    def press(self, keys, expected):
+        """Types the keys, waits for the screen to show the text, and returns the seconds taken."""
+        started, output = time.time(), b""
+        os.write(self.terminal, keys.encode())
+        while expected.encode() not in output:
+            assert time.time() - started < 120, f"never showed {expected}: {output[-2000:]}"
+            if select.select([self.terminal], [], [], 0.2)[0]:
+                output += os.read(self.terminal, 1 << 16)
+            elif output:
+                # Only the cells that change are sent, so ask for all of them.
+                output = b""
+                os.write(self.terminal, REDRAW.encode())
+        seconds = time.time() - started
+        print(f"{seconds:5.2f} s  {expected}")
+        return seconds
+
+    def settle(self):
+        """Skips what's still being drawn, so that it isn't taken for the next key's answer."""
+        while select.select([self.terminal], [], [], 0.3)[0]:
+            os.read(self.terminal, 1 << 16)
+
+    def quit(self):
+        os.write(self.terminal, b"q")
+        try:
+            while os.read(self.terminal, 1 << 16):
+                pass
+        except OSError:
+            pass  # That's how a terminal reports its end.
+        assert os.waitpid(self.pid, 0)[1] == 0
