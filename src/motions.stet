@@ -62,8 +62,39 @@ pub fn Motion.place(self, place: Place) -> Place? {
   }
 }
 
+// Whether some of the stitch's thread runs between these corners, in either direction.
+pub spec fn runs(stitch: Stitch, a: (Int, Int), b: (Int, Int)) -> Bool {
+  match stitch.shape {
+    :full(at) => crosses(at, a, b)
+    :half(at, slant) => crosses(at, a, b) and (slant is :falling) == ((a.0 < b.0) == (a.1 < b.1))
+    :back(line) =>
+      (is_at(line.from, a) and is_at(line.to, b)) or (is_at(line.from, b) and is_at(line.to, a))
+  }
+}
+
+spec fn is_at(corner: Point, at: (Int, Int)) -> Bool { corner.x == at.0 and corner.y == at.1 }
+
+// Whether these are opposite corners of the square.
+spec fn crosses(square: Point, a: (Int, Int), b: (Int, Int)) -> Bool {
+  min(a.0, b.0) == square.x
+    and max(a.0, b.0) == square.x + 1
+    and min(a.1, b.1) == square.y
+    and max(a.1, b.1) == square.y + 1
+}
+
 // It's none if the stitch goes beyond any chart.
 pub fn Motion.stitch(self, stitch: Stitch) -> Stitch? {
+  // It keeps its thread and its kind, and its thread runs between the corners that its ends go to.
+  claim if result is some(moved) {
+    moved.thread == stitch.thread and moved.kind() == stitch.kind()
+  }
+
+  claim every a: Point, b: Point {
+    if result is some(moved) and runs(stitch, (a.x, a.y), (b.x, b.y)) {
+      runs(moved, @corner(a), @corner(b))
+    }
+  }
+
   Stitch {
     ..stitch,
     shape: match (try @place(stitch.place()), stitch.shape) {

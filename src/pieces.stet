@@ -25,6 +25,16 @@ pub type Piece {
 
 // Returns none if the box holds nothing.
 pub fn pick_up(source: Frozen<Chart>, box: Area, purpose: Purpose) -> Piece? {
+  claim (result is none) == every place, _ in source.by_place { not box.holds(place) }
+
+  // It lies as it did in its box, from wherever its top left is.
+  claim if result is some(piece) {
+    identical(piece.source, source) and piece.box == box and every at: Point, corner: Point {
+      (x, y) = piece.motion(at).corner(corner)
+      x - at.x == corner.x - box.left and y - at.y == corner.y - box.top
+    }
+  }
+
   var threads = Set<Symbol>(), outline = List<(Segment, Symbol)>()
   for place, stitch in source.by_place {
     if not box.holds(place) { continue }
@@ -38,6 +48,29 @@ pub fn pick_up(source: Frozen<Chart>, box: Area, purpose: Purpose) -> Piece? {
 
 pub fn Piece.turned(self, turn: Turn) -> Piece {
   Piece { ..self, orientation: @orientation.after(turn) }
+}
+
+// The same mirror twice, or four turns, gives back the same piece.
+pub proof fn turns_come_back(piece: Piece) {
+  claim identical(piece.turned(:left_to_right).turned(:left_to_right), piece)
+  claim identical(piece.turned(:top_to_bottom).turned(:top_to_bottom), piece)
+  claim identical(
+    piece.turned(:clockwise).turned(:clockwise).turned(:clockwise).turned(:clockwise),
+    piece,
+  )
+}
+
+// A mirror or a turn carries each corner of the grid as its name says, within the piece's area.
+pub proof fn turns_carry_corners(piece: Piece, turn: Turn, at: Point, corner: Point) {
+  claim {
+    (area, (x, y)) = (piece.area(at), piece.motion(at).corner(corner))
+    (new_x, new_y) = piece.turned(turn).motion(at).corner(corner)
+    match turn {
+      :left_to_right => new_x - area.left == area.right - x and new_y == y
+      :top_to_bottom => new_x == x and new_y - area.top == area.bottom - y
+      :clockwise => new_x - area.left == area.bottom - y and new_y - area.top == x - area.left
+    }
+  }
 }
 
 // The squares that it covers, which may hang over the chart's edge.
