@@ -13,6 +13,23 @@ pub Chart is Bytes { is_saved = true }
 
 pub type Edit = put(Stitch) | erase(Place)
 
+pub fn Edit.place(self) -> Place {
+  match self {
+    :put(stitch) => stitch.place()
+    :erase(place) => place
+  }
+}
+
+// What the edit leaves in its place.
+pub fn Edit.outcome(self) -> Stitch? {
+  if self is :put(stitch) { stitch } else { none }
+}
+
+// Whether any of the edits is at this place.
+pub spec fn names(edits: [Edit], place: Place) -> Bool {
+  any each in edits { each.place() == place }
+}
+
 pub type Change = set_up(Setup) | stitch(List<Edit>)
 
 pub table Refusal | message: Str {
@@ -62,12 +79,18 @@ spec fn after_edit(held: Stitch?, place: Place, change: Edit) -> Stitch? {
 }
 
 spec fn after_edits(held: Stitch?, place: Place, edits: [Edit]) -> Stitch? {
+  claim if names(edits, place) {
+    any each in edits { each.place() == place and each.outcome() == result }
+  } else {
+    result == held
+  }
+
   last = edits.last() else return held
   after_edit(after_edits(held, place, edits[..edits.size - 1]), place, last)
 }
 
 // Whether the change turns one chart into the other. This fixes the setup and every place.
-spec fn leads(from: Chart, change: Change, to: Chart) -> Bool {
+pub spec fn leads(from: Chart, change: Change, to: Chart) -> Bool {
   match change {
     :set_up(setup) => to.setup == setup and identical(to.by_place, from.by_place)
     :stitch(edits) => to.setup == from.setup and every place: Place {

@@ -3,7 +3,7 @@
 part selecting
 
 import ./areas { Area }
-import ./chart { Chart, Edit }
+import ./chart { Chart, Edit, names }
 import ./history { History }
 import ./motions { Turn }
 import ./palette { Floss, Thread }
@@ -121,11 +121,20 @@ pub fn Editor.fill(edit self) {
 
 // Makes the edits as one step of the history. Those that would change nothing are left out.
 pub fn Editor.change_stitches(edit self, edits: [Edit]) {
-  needed = edits.filter(each => match each {
-    :put(stitch) => @chart().at(stitch.place()) != stitch
-    :erase(place) => @chart().at(place) is not none
-  })
+  claim @setup() == old @setup()
+  claim every place: Place {
+    @chart().at(place) == (old @chart()).at(place) or any each in edits {
+      each.place() == place and each.outcome() == @chart().at(place)
+    }
+  }
 
+  claim every wanted in edits {
+    any each in edits {
+      each.place() == wanted.place() and each.outcome() == @chart().at(each.place())
+    }
+  }
+
+  needed = edits.filter(each => @chart().at(each.place()) != each.outcome())
   if needed.is_empty() { return }
   @history.apply(:stitch(needed)) catch _ { panic("only a setup can be refused") }
 }

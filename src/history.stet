@@ -1,5 +1,5 @@
 // A chart with its undo and redo.
-import ./chart { Change, Chart }
+import ./chart { Change, Chart, leads }
 
 // The screen's library copies this for every key, so the large parts are Frozen.
 pub type History {
@@ -17,6 +17,8 @@ pub type History {
 pub fn History.new(take start: Chart) -> History { History { chart: Frozen.of(start) } }
 
 pub fn History.apply(edit self, change: Change) {
+  claim if succeeds { leads(old @chart.value, change, @chart.value) }
+
   undoing = @make(change)
   @past.push(undoing)
   @future.clear()

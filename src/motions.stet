@@ -35,6 +35,11 @@ pub fn Motion.inverse(self) -> Motion {
   }
 }
 
+pub proof fn inverse_carries_back(motion: Motion, place: Place) {
+  claim if motion.place(place) is some(moved) { motion.inverse().place(moved) == place }
+  claim if motion.inverse().place(place) is some(origin) { motion.place(origin) == place }
+}
+
 fn negated_if(is_negated: Bool, number: Int) -> Int {
   if is_negated { -number } else { number }
 }

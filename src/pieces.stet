@@ -1,6 +1,6 @@
 // Part of a chart that has been picked up, and what putting it down would do.
 import ./areas { Area }
-import ./chart { Chart, Edit }
+import ./chart { Chart, Edit, names }
 import ./motions { Motion, Orientation, Turn }
 import ./stitches { Place, Point, Segment, Stitch }
 import ./symbols { Symbol }
@@ -106,6 +106,30 @@ pub fn Piece.preview(self, at: Point, onto: Chart, place: Place) -> Stitch? {
   @stitch_over(at, place) else if @takes_away(place) { none } else { onto.at(place) }
 }
 
+// She sees each of the piece's stitches once, where it has been carried to.
+pub proof fn shows_each_stitch(piece: Piece, at: Point, onto: Chart, origin: Place) {
+  claim if piece.box.holds(origin)
+      and piece.source.at(origin) is some(stitch)
+      and piece.motion(at).stitch(stitch) is some(landed)
+      and landed.place().fits(onto.setup.width, onto.setup.height) {
+    piece.preview(at, onto, landed.place()) == landed
+  }
+
+  motions.inverse_carries_back(piece.motion(at), origin)
+}
+
+// Wherever none of them comes, she sees the chart as it is, but for a move's originals.
+pub proof fn shows_the_rest(piece: Piece, at: Point, onto: Chart, place: Place) {
+  require every origin, _ in piece.source.by_place {
+    not piece.box.holds(origin) or piece.motion(at).place(origin) != place
+  }
+
+  claim piece.preview(at, onto, place)
+    == if piece.purpose is :moving and piece.box.holds(place) { none } else { onto.at(place) }
+
+  motions.inverse_carries_back(piece.motion(at), place)
+}
+
 // Gives the ends and the thread of each of its backstitches, even those that are off the chart.
 pub fn Piece.each_backstitch(self, at: Point, visit: fn((Int, Int), (Int, Int), Symbol)) {
   motion = @motion(at)
@@ -116,16 +140,58 @@ pub fn Piece.each_backstitch(self, at: Point, visit: fn((Int, Int), (Int, Int), 
 
 // Returns the edits that put it down, or none if any of its stitches would be off the chart.
 pub fn Piece.landing(self, at: Point, onto: Chart) -> List<Edit>? {
+  claim (result is not none) == every place, stitch in @source.by_place {
+    if @box.holds(place) {
+      @motion(at).stitch(stitch) is some(landed)
+        and landed.place().fits(onto.setup.width, onto.setup.height)
+    }
+  }
+
+  claim if result is some(edits) {
+    every each in edits { each.outcome() == @preview(at, onto, each.place()) }
+  }
+
+  claim if result is some(edits) {
+    every place: Place {
+      @preview(at, onto, place) == onto.at(place) or names(edits, place)
+    }
+  }
+
   motion = @motion(at)
   var edits = List<Edit>()
   for place, stitch in @source.by_place {
+    invariant every done, _ in @source.by_place {
+      if @box.holds(done) and not _rest.has(done) {
+        motion.place(done) is some(to) and names(edits, to)
+      }
+    }
+
     if not @box.holds(place) { continue }
     landed = try motion.stitch(stitch)
     if not landed.place().fits(onto.setup.width, onto.setup.height) { return none }
+    proof motions.inverse_carries_back(motion, place)
     edits.push(:put(landed))
+  }
 
-    // No place gets two edits, or `change_stitches` could leave out the second as needless.
+  // No place gets two edits, or `change_stitches` could leave out the second as needless.
+  for place, _ in onto.by_place {
+    invariant every done, _ in @source.by_place {
+      if @box.holds(done) { motion.place(done) is some(to) and names(edits, to) }
+    }
+
+    invariant every done, _ in onto.by_place {
+      if @takes_away(done) and not _rest.has(done) {
+        names(edits, done) or @stitch_over(at, done) is not none
+      }
+    }
+
     if @takes_away(place) and @stitch_over(at, place) is none { edits.push(:erase(place)) }
+  }
+
+  prove every place: Place {
+    if @stitch_over(at, place) is not none { names(edits, place) }
+  } by {
+    motions.inverse_carries_back(motion, place)
   }
 
   edits

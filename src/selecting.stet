@@ -37,6 +37,17 @@ pub fn Editor.box_everything(edit self) -> Bool {
 
 // Erases what the box holds, and ends it.
 pub fn Editor.erase_box(edit self) {
+  claim if old @selection is some(:box(start)) {
+    every place: Place {
+      @chart().at(place)
+        == if areas.between(start, old @cursor).holds(place) {
+          none
+        } else {
+          (old @chart()).at(place)
+        }
+    }
+  }
+
   some(:box(start)) = @selection else return
   area = areas.between(start, @cursor)
   @change_stitches(@chart().by_place.filter_map((place, _) => {
@@ -72,6 +83,18 @@ pub fn Editor.center_piece(edit self) {
 
 // Returns false, and changes nothing, if any of the piece's stitches would be off the chart.
 pub fn Editor.put_down(edit self) -> Bool {
+  // The chart becomes just what she was shown, or else nothing changes.
+  claim if result {
+    @setup() == old @setup()
+      and every place: Place { @chart().at(place) == (old self).shown_at(place) }
+  } else {
+    identical(self, old self)
+  }
+
+  claim if old @selection is some(:piece(piece)) {
+    result == (piece.landing(old @cursor, old @chart()) is not none)
+  }
+
   some(:piece(piece)) = @selection else return false
   edits = piece.landing(@cursor, @chart()) else return false
   if piece.purpose is :moving { @drop_selection() }
