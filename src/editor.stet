@@ -36,6 +36,8 @@ pub type Editor {
   // The thread that was in the needle when the piece was picked up.
   waiting_thread: Symbol? = none,
 }
+  // Moving a box or a piece never draws.
+  claim @selection is none or not @is_pen_down
 
 pub fn Editor.new(take start: Chart) -> Editor { Editor { history: History(start) } }
 
@@ -70,6 +72,8 @@ pub fn Editor.choose_tool(edit self, tool: Tool) {
 pub fn Editor.lift(edit self) { (@is_pen_down, @anchor) = (false, none) }
 
 pub fn Editor.toggle_pen(edit self) {
+  require @selection is none
+
   if @is_pen_down { return @lift() }
   @lift()
   @is_pen_down = true

@@ -22,6 +22,7 @@ pub fn Editor.shown_at(self, place: Place) -> Stitch? {
 pub fn Editor.start_box(edit self) {
   // A corner on the chart's right or bottom edge has no square of its own.
   start = Point { x: min(@cursor.x, @setup().width - 1), y: min(@cursor.y, @setup().height - 1) }
+  @lift()
   @selection = :box(start)
   @jump_to(start)
 }

@@ -3,6 +3,7 @@ import extra/term_ui as ui
 import extra/tui { Event, Key, Style }
 import ./app { App, Message }
 import ./board
+import ./editor { Selection }
 import ./picker { Picker }
 import ./pieces { Purpose }
 import ./review
@@ -58,11 +59,25 @@ pub fn show(edit state: App) {
   }
 }
 
+spec fn may_change(selection: Selection?, key: Key) -> Bool {
+  match selection {
+    none => key is not :char('v') and key is not :char('V')
+    some(:box(_)) => key is :delete | :backspace
+    some(:piece(piece)) =>
+      key is :char(' ') or (piece.purpose is :copying and key is :char('u') | :char('r'))
+  }
+}
+
 // Returns false for a key that means nothing here.
 fn handle_key(edit state: App, event: Event) -> Bool {
   // Enter closes the dialogs and the lone stitches, so one too many lands here. It leaves the
   // chart, its history and any line that she's drawing as they were.
   claim if event is :key(:enter, _) { identical(state.editor, old state.editor) }
+
+  // A box or a piece leaves the chart and its history alone, until she asks for a change.
+  claim if event is :key(key, _) and not may_change(old state.editor.selection, key) {
+    identical(state.editor.history, old state.editor.history)
+  }
 
   :key(key, mods) = event else return false
   if mods.has_ctrl or mods.has_alt { return false }
