@@ -109,3 +109,16 @@ pub fn Motion.stitch(self, stitch: Stitch) -> Stitch? {
     },
   }
 }
+
+// A stitch that's carried is on a chart exactly when both of its ends are. This spells that out,
+// since the code relies on `fits` too.
+pub proof fn fits_by_its_ends(motion: Motion, stitch: Stitch, a: Point, b: Point, last: Point) {
+  require runs(stitch, (a.x, a.y), (b.x, b.y))
+
+  claim (motion.stitch(stitch) is some(moved) and moved.place().fits(last.x, last.y))
+    == (is_within(motion.corner(a), last) and is_within(motion.corner(b), last))
+}
+
+spec fn is_within(corner: (Int, Int), last: Point) -> Bool {
+  0 <= corner.0 <= last.x and 0 <= corner.1 <= last.y
+}
