@@ -1,8 +1,7 @@
 # Notes
 
 ## Open questions
-1. Should Backspace erase what a box holds? Keys that the ticket doesn't name do nothing, but Backspace is Delete everywhere else, and a Mac's delete key sends it. For now it erases.
-2. Should undoing a change of color drop a floating copy? For now it's the same thread, so the copy stays and changes color with the chart.
+1. What should `Y` do once one of the last copy's threads has been removed, by `-`, undo or redo? It can't add the thread, since it never changes the chart, and a stitch must land in its own thread. For now it says why and does nothing else, and it works again once undo or redo brings that thread back. A thread that's added with `a` is another thread, even if it has the same symbol or the same floss.
 
 ## Rules that must always hold
 1. No two of my threads share a symbol.
@@ -19,6 +18,8 @@
 12. A piece lands whole or not at all: each stitch once, in its own thread, where I saw it. Nothing else changes but what it replaces, and a move's originals.
 13. The same mirror twice, or four turns, gives back the same piece.
 14. A box or a piece changes nothing in my chart or its file until I press Space or Delete, even if the program ends meanwhile.
+15. `Y` itself never changes my chart, its file or its undo history.
+16. What `Y` brings back has the shape that I left it in, and not whatever now lies where I boxed it.
 
 ## Other rules
 - A side of a chart has at most 999 squares, and a chart at most 72 threads, since that's how many symbols there are.
@@ -26,13 +27,16 @@
 - A line of backstitch is one stitch from each grid corner that it passes through to the next. Drawing over one replaces it.
 - A thread keeps its symbol for as long as it's in the chart, even if its color is changed. It can be removed only when it has no stitches.
 - A chart grows and shrinks at its right and bottom edges, and can't shrink past a stitch.
-- A box holds its squares' stitches, and each backstitch with both ends inside it or on its edge. For a corner, or a design that's one line along the grid, it takes the squares below or to the right, where they exist. `v` and `V` lift the pen and end a begun line, even if `V` finds no stitches. If a box holds nothing, `y` and `m` say so and it stays, but Delete ends it.
+- A box holds its squares' stitches, and each backstitch with both ends inside it or on its edge. For a corner, or a design that's one line along the grid, it takes the squares below or to the right, where they exist. `v` and `V` lift the pen and end a begun line, even if `V` finds no stitches. If a box holds nothing, `y` and `m` say so and it stays, but Delete ends it. Backspace erases a box, as Delete does.
 - A piece is as large as its box. The cursor is its top left square, which stays on the chart, and stays put in a turn. Centering leaves any odd square of margin to the right or below, and starts a piece that's too large at the first column or row.
 - A piece's stitches replace what's in their places, and its bare squares leave what's under them. Bare squares may hang over the chart's edge. If a stitch would, Space is refused, and the screen goes on showing the part that's on the chart. The count of stitches is the chart's own, without the piece.
 - Each Space or Delete with a piece or a box is one step of undo, or none if it changes nothing. `u` and `r` do nothing with a box or a move. If they take away one of a copy's threads, it's dropped and the screen says why.
+- A thread whose color changes, by `c`, undo or redo, is the same thread, so a copy changes color with the chart, whether it's floating or `Y` brings it back later.
+- The last copy is the piece that she last picked up with `y`, mirrored and turned as she left it, whether she put it down, dropped it or had it dropped by `u` or `r`. A move doesn't replace it, and nor does `y` on a box that holds nothing. It isn't saved with the chart.
+- `Y` floats the last copy with its top left at the cursor's square, or from a corner at the square that `v` would take. It lifts the pen and ends a begun line. If nothing has been copied since the chart was opened, it says so and does nothing else. With a box or a piece, it does nothing.
 - After a box or a piece, the cursor stays where it is, and she has the tool and the thread that she had before, unless `u` or `r` has taken that thread away.
 - The screen scrolls to show all of a box or a piece if that fits, and otherwise follows the cursor.
-- With all of a full 999 by 999 chart floating, an arrow takes under a quarter of a second, and any other key under five seconds. The whole help can be read at 80 by 24.
+- With all of a full 999 by 999 chart floating, an arrow takes under a quarter of a second, and any other key under five seconds. With all of it copied, `Y` takes under five seconds too, and keeping that copy doesn't slow her drawing. The whole help can be read at 80 by 24.
 - The carry is measured from hole to hole: the straight line, in squares, between the nearest holes of two stitches. Stitches that touch, even at a corner, are 0 apart, and a carry of 3 crosses three bare squares. A half stitch is measured from any corner of its square, and a backstitch from its two ends. So a cross can be lone though a long backstitch of its color passes over it.
 - Any stitch of its color in reach, of any kind and in any strands, keeps a stitch from being lone. A backstitch can be lone too. The carry is 3 squares until she sets it, and at most 20.
 - The colors offered for a lone stitch come with the most similar first. Full and half stitches go by Strands, and backstitch by Back strands, as they're set now.
