@@ -1,13 +1,18 @@
 // A chart with its undo and redo.
 import ./chart { Change, Chart, leads }
+import ./symbols { Symbol }
+
+// A change that undoes or redoes a step. The step keeps its number, which is the revision that it
+// first made.
+data Step { number: Int, change: Frozen<Change> }
 
 // The screen's library copies this for every key, so the large parts are Frozen.
 pub type History {
   pub readonly chart: Frozen<Chart>,
   // Goes up whenever the chart changes.
   pub readonly revision: Int = 0,
-  past: List<Frozen<Change>> = [],
-  future: List<Frozen<Change>> = [],
+  past: List<Step> = [],
+  future: List<Step> = [],
 }
   // The chart is saved only when its revision is new, so no change may slip past that.
   claim every method {
@@ -20,24 +25,36 @@ pub fn History.apply(edit self, change: Change) {
   claim if succeeds { leads(old @chart.value, change, @chart.value) }
 
   undoing = @make(change)
-  @past.push(undoing)
+  @past.push(Step { number: @revision, change: undoing })
   @future.clear()
 }
 
 // Returns false if there's nothing to undo.
 pub fn History.undo(edit self) -> Bool {
-  change = @past.pop() else return false
-  redoing = @make(change.value) catch _ { panic("an earlier chart was refused") }
-  @future.push(redoing)
+  step = @past.pop() else return false
+  redoing = @make(step.change.value) catch _ { panic("an earlier chart was refused") }
+  @future.push(Step { ..step, change: redoing })
   true
 }
 
 // Returns false if there's nothing to redo.
 pub fn History.redo(edit self) -> Bool {
-  change = @future.pop() else return false
-  undoing = @make(change.value) catch _ { panic("a later chart was refused") }
-  @past.push(undoing)
+  step = @future.pop() else return false
+  undoing = @make(step.change.value) catch _ { panic("a later chart was refused") }
+  @past.push(Step { ..step, change: undoing })
   true
+}
+
+// A removed thread's symbol goes to the next one that's added. To tell them apart, this returns the
+// number of the step that added the thread that has the symbol now, or 0 if the chart was opened
+// with it. It's none if no thread has the symbol.
+pub fn History.added_at(self, symbol: Symbol) -> Int? {
+  if not @chart.setup.palette.has(symbol) { return none }
+  for step in reverse @past {
+    if step.change is :set_up(before) and not before.palette.has(symbol) { return step.number }
+  }
+
+  0
 }
 
 fn History.make(edit self, change: Change) -> Frozen<Change> {

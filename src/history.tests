@@ -58,3 +58,26 @@ test "u and r walk through every chart that her keys have made" (gestures: Gestu
 
   expect sitting.press("r").contains("Nothing to redo.")
 }
+
+test "a thread is the same through a change of color, and through undo and redo" {
+  var sitting = Sitting(chart_of(5, 3, []))
+  _ = sitting.press(each("3", "3-a310\r"))
+  first = sitting.state.editor.history.added_at(blue)
+  expect first is not none
+  for keys in ["c699\r", "u", "r", "uuurrr", "-u", "a335\r-", " s!\r"] {
+    _ = sitting.press(keys)
+    expect sitting.state.editor.history.added_at(blue) == first
+  }
+}
+
+test "a thread that takes over a symbol is told from each that had it before" {
+  var sitting = Sitting(chart_of(5, 3, []))
+  var seen = Set<Int>()
+  for keys in ["3", "-a310\r", "ua310\r", "-a310\r", "uuuu3-a699\r"] {
+    _ = sitting.press(keys)
+    expect sitting.state.editor.history.added_at(blue) is some(step) and seen.add(step)
+  }
+
+  _ = sitting.press("-")
+  expect sitting.state.editor.history.added_at(blue) is none
+}
