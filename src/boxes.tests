@@ -35,7 +35,7 @@ test "Delete erases a box's squares and the backstitches with both ends in it, a
 test "keys that aren't a box's do nothing, and the help and the zoom leave it" {
   var sitting = with_motif()
   screen = sitting.press(box_motif)
-  for key in " \r\tx/\\ebdf[]1iac-slturpvVho=".chars { expect sitting.press("{key}") == screen }
+  for key in " \r\tx/\\ebdf[]1iac-slturpvVYho=".chars { expect sitting.press("{key}") == screen }
   expect sitting.press("?").contains("undo, redo") and sitting.press(escape) == screen
   expect sitting.press("z") != screen and sitting.press("z") == screen
   expect sitting.state.request is none and sitting.has_just(motif())

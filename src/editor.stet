@@ -33,8 +33,9 @@ pub type Editor {
   pub readonly anchor: Point? = none,
   // While there is one, the tool is set aside.
   pub readonly selection: Selection? = none,
-  // The thread that was in the needle when the piece was picked up.
+  // The thread that was in the needle when the piece began to float.
   waiting_thread: Symbol? = none,
+  pub readonly last_copy: LastCopy? = none,
 }
   // Moving a box or a piece never draws.
   claim @selection is none or not @is_pen_down

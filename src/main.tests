@@ -8,7 +8,7 @@ import server/scenarios {
 }
 import ./motif { box_motif, draw_motif }
 import ./paper { Leaf }
-import ./typing { clear, far_right, right }
+import ./typing { clear, escape, far_down, far_right, right }
 
 fn screen(program: HostProcess) -> Text {
   var pane = tui.Pane.new(80, 24, 0)
@@ -449,5 +449,21 @@ test "a save that fails under a piece says so, and is tried again" with scenario
     press(program, "", "Space put down")
     program.signal(:kill)
     expect quit(start("a.stitch", " 2 stitches"), "q") == 0
+  })
+}
+
+test "Y leaves the file alone, and the last copy isn't saved with the chart" with scenarios {
+  scenarios.run(main, autostart: false, () => {
+    program = start("a.stitch", " 0 stitches")
+    press(program, "{draw_motif}{box_motif}y", "Copy, 3 by 2")
+    press(program, escape, "Space stitch")
+    saved = read_file_bytes("a.stitch")
+    press(program, "{far_right}{far_down}Y", "Copy, 3 by 2")
+    _ = tasks.sleep(3s)
+    expect quit(program, "q") == 0 and read_file_bytes("a.stitch") == saved
+
+    reopened = start("a.stitch", " 4 stitches")
+    press(reopened, "Y", "Nothing has been copied")
+    expect quit(reopened, "q") == 0
   })
 }

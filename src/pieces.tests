@@ -59,7 +59,7 @@ test "a move is refused at the edge of the largest chart, and keeps its original
 test "keys that aren't a piece's do nothing, and Esc gives back her tool and thread" {
   var sitting = with_motif()
   screen = sitting.press("/{box_motif}{each("y", "m")}{right}")
-  for key in "\r\t\x7fx/\\ebdf[]1iac-sltpVym".chars { expect sitting.press("{key}") == screen }
+  for key in "\r\t\x7fx/\\ebdf[]1iac-sltpVYym".chars { expect sitting.press("{key}") == screen }
   expect sitting.press(delete) == screen
   expect sitting.press("?").contains("undo, redo") and sitting.press(escape) == screen
   expect sitting.press("z") != screen and sitting.press("z") == screen

@@ -5,6 +5,15 @@ pub type Selection =
   | box(Point)    // It reaches from this square to the cursor.
   | piece(Piece)  // Its top left square is at the cursor.
 
+// The piece that she last picked up to copy, as she left it. It can outlast its threads, so it
+// keeps the step of the history that added each.
+pub data LastCopy { piece: Piece, added_at: List<(Symbol, Int?)> }
+
+pub table NoCopy | message: Str {
+  nothing_copied | "Nothing has been copied yet."
+  thread_removed | "The last copy can't come back, since one of its threads has been removed."
+}
+
 // The squares that the box or the piece covers.
 pub fn Editor.selected_area(self) -> Area? {
   match try @selection {
@@ -62,14 +71,39 @@ pub fn Editor.erase_box(edit self) {
 pub fn Editor.pick_up(edit self, purpose: Purpose) -> Bool {
   some(:box(start)) = @selection else return false
   area = areas.between(start, @cursor)
-  @selection = :piece(pieces.pick_up(@history.chart, area, purpose) else return false)
-  @waiting_thread = @thread()?.symbol
-  @jump_to(Point { x: area.left, y: area.top })
+  piece = pieces.pick_up(@history.chart, area, purpose) else return false
+  if purpose is :copying {
+    added_at = piece.threads.map(thread => (thread, @history.added_at(thread)))
+    @last_copy = LastCopy { piece, added_at }
+  }
+
+  @float(piece, Point { x: area.left, y: area.top })
   true
 }
 
+// Floats the last copy again, at the cursor. If it's refused, nothing changes.
+pub fn Editor.bring_back(edit self) {
+  kept = @last_copy else fail NoCopy.nothing_copied
+  if kept.added_at.any(((thread, step)) => @history.added_at(thread) != step) {
+    fail NoCopy.thread_removed
+  }
+
+  @float(kept.piece, @cursor)
+}
+
+// Its top left goes to the square that's nearest `at`, which may be a corner on the chart's edge.
+fn Editor.float(edit self, piece: Piece, at: Point) {
+  @lift()
+  @selection = :piece(piece)
+  @waiting_thread = @thread()?.symbol
+  @jump_to(at)
+}
+
 pub fn Editor.turn_piece(edit self, turn: Turn) {
-  if @selection is some(:piece(piece)) { @selection = :piece(piece.turned(turn)) }
+  some(:piece(piece)) = @selection else return
+  turned = piece.turned(turn)
+  if turned.purpose is :copying and edit @last_copy is some(kept) { kept.piece = turned }
+  @selection = :piece(turned)
 }
 
 // An odd square of margin goes to the right or below, and a side that's too long gets no margin.

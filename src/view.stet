@@ -25,6 +25,7 @@ const help_lines = [
   ("y  m  Delete", "box: pick it up to copy or to move, or erase it"),
   ("h  v  o  =", "piece: mirror left-right, top-bottom, turn, center"),
   ("Space  Esc", "put the piece down, or drop a box or a piece"),
+  ("Y", "bring back the last copy, as you left it"),
   ("s", "set up the chart and the fabric"),
   ("l", "go through the lone stitches"),
   ("t", "show the totals and the shopping list"),
@@ -118,6 +119,9 @@ fn handle_drawing_key(edit state: App, key: Key) -> Bool {
     :char('v') => state.editor.start_box()
     :char('V') => if not state.editor.box_everything() {
       state.message = Message { text: "There are no stitches to box." }
+    }
+    :char('Y') => state.editor.bring_back() catch refusal {
+      state.message = Message { text: refusal.message }
     }
     :char('[') => state.editor.select(state.editor.selected - 1)
     :char(']') => state.editor.select(state.editor.selected + 1)

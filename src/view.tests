@@ -146,6 +146,7 @@ const some_keys: List<Str> = [
   "m",
   "Vy",
   "Vm",
+  "Y",
   "h",
   "o",
   "=",

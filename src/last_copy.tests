@@ -1,0 +1,138 @@
+// Bringing back the last copy, as she does it from the keyboard.
+import ./editor { NoCopy }
+import ./motif { black, box_motif, motif, with_motif }
+import ./samples { back, blue, chart_of, falling, full, red }
+import ./stitcher
+import ./stitches { Stitch }
+import ./typing {
+  Sitting, clear, delete, down, escape, far_down, far_right, left, new_chart, right, up,
+}
+
+// Copies the motif, and drops the copy.
+fn with_last_copy() -> Sitting {
+  var sitting = with_motif()
+  _ = sitting.press("{box_motif}y{escape}")
+  sitting
+}
+
+// The keys that take the cursor so many squares right and down.
+fn go(x: Int, y: Int) -> Text {
+  far_right.repeat(x / 10) + right.repeat(x % 10) + far_down.repeat(y / 10) + down.repeat(y % 10)
+}
+
+test "Y floats the last copy at the cursor, as a copy like any other" {
+  var sitting = with_last_copy()
+  drawn = motif() + [full(4, 4, red)]
+  screen = sitting.press("1{go(4, 4)} {go(6, 6)}Y")
+  expect screen.contains("Copy, 3 by 2") and screen.contains(" 5 stitches")
+  expect sitting.press(" ").contains("Copy, 3 by 2") and sitting.has_just(drawn + motif(10, 10))
+  expect sitting.press("u").contains("Copy, 3 by 2") and sitting.has_just(drawn)
+}
+
+test "the last copy is turned as she left it, each time" {
+  var sitting = with_motif()
+  _ = sitting.press("{box_motif}yo{escape}")
+  expect sitting.press("{far_right}Y").contains("Copy, 2 by 3")
+  turned: List<Stitch> = [
+    full(10, 0, black),
+    full(11, 0, red),
+    falling(11, 1, red),
+    back((10, 1), (11, 3), black),
+  ]
+
+  _ = sitting.press(" ooo{escape}")
+  expect sitting.has_just(motif() + turned)
+  expect sitting.press("{far_right}Y ").contains("Copy, 3 by 2")
+  expect sitting.has_just(motif() + turned + motif(20))
+}
+
+test "the last copy outlasts its originals" {
+  var sitting = with_last_copy()
+  screen = sitting.press("V{delete}")
+  expect screen.contains(" 0 stitches") and screen.contains("Column 3, row 2")
+  _ = sitting.press("Y ")
+  expect sitting.has_just(motif(2, 1))
+}
+
+test "neither a move nor an empty box replaces the last copy, but another copy does" {
+  var sitting = with_last_copy()
+  _ = sitting.press("1{go(19, 19)} vm{each("", "o")}{right} ")
+  expect sitting.press("{go(9, 10)}vy").contains("The box holds nothing")
+  expect sitting.press("Y").contains("Box, 1 by 1")
+  _ = sitting.press(escape)
+  expect sitting.press("Y {escape}").contains(" 9 stitches")
+  expect sitting.has_just(motif() + [full(20, 19, red)] + motif(29, 29))
+
+  _ = sitting.press("u{left.repeat(9)}{up.repeat(10)}vy{escape}")
+  expect sitting.press("{down}Y ").contains("Copy, 1 by 1")
+  expect sitting.has_just(motif() + [full(20, 19, red), full(20, 20, red)])
+}
+
+test "from a corner, Y takes the square that v would, and gives back her tool and thread" {
+  var sitting = with_last_copy()
+  expect sitting.press("1b{go(40, 2)} Y").contains("Column 40, row 3")
+  expect sitting.press(" ").contains("off the chart") and sitting.has_just(motif())
+  _ = sitting.press("{left}{left} ")
+  expect sitting.has_just(motif() + motif(37, 2))
+  expect sitting.press(escape).contains("Backstitch") and sitting.selection().contains("321")
+  expect sitting.state.editor.anchor is none
+}
+
+test "Y lifts the pen, and u under the copy leaves her the thread that she had at Y" {
+  var sitting = with_last_copy()
+  _ = sitting.press("1dY{far_right}u{escape}")
+  expect not sitting.press(right).contains("pen down") and sitting.selection().contains("321")
+  expect sitting.has_just(motif()[..3])
+}
+
+test "the last copy changes color with the chart" {
+  var sitting = with_last_copy()
+  _ = sitting.press("1c335\r{go(10, 10)}Y ")
+  key = stitcher.printed(sitting.chart()).filter(leaf => leaf.label("Key") is not none)
+  words = key[0].labels.map(label => label.text).join("|")
+  expect words.contains("|DMC 335|Rose|2|2|DMC 310|Black|2|2|8 stitches in all|4|2|2")
+  expect not words.contains("DMC 321") and sitting.has_just(motif() + motif(10, 10))
+}
+
+test "with nothing copied, Y says so and does nothing else" {
+  var sitting = new_chart()
+  _ = sitting.press(each("", " vm ", "vy{escape}"))
+  screen = sitting.press("dY")
+  expect screen.contains("Nothing has been copied") and screen.contains("pen down")
+}
+
+test "Y is refused while one of the copy's threads is gone, whatever has taken its symbol" {
+  var sitting = with_last_copy()
+  _ = sitting.press("V{delete}-")
+  (meanwhile, undos) = each(("", 1), ("a699\r", 2), ("a310\r", 2))
+  screen = sitting.press("{meanwhile}b Y")
+  expect screen.contains(NoCopy.thread_removed.message) and not screen.contains("Copy")
+  expect sitting.state.editor.anchor is not none
+
+  _ = sitting.press("{"u".repeat(undos)}Y ")
+  expect sitting.has_just(motif(2, 1))
+  expect sitting.chart().setup.palette.floss(black).code == "DMC 310"
+}
+
+test "a copy that an undo has dropped comes back, as she left it, after a redo" {
+  var sitting = new_chart()
+  expect sitting.press("a310\r v{right}youu").contains("dropped")
+  expect sitting.press("Y").contains("has been removed")
+  expect sitting.press("rY ").contains("Copy, 1 by 2") and sitting.has_just([full(0, 0, black)])
+}
+
+test "a thread that isn't in the last copy can be removed" {
+  var sitting = Sitting(chart_of(4, 2, [full(0, 0, red), full(1, 0, blue)]))
+  _ = sitting.press("vy{escape}")
+  _ = sitting.press("{right}{delete}3-Y ")
+  expect sitting.has_just([full(0, 0, red), full(1, 0, red)])
+}
+
+test "the last copy comes back whole to a chart that has shrunk past its box" {
+  var sitting = Sitting(chart_of(40, 60, motif(30, 50)))
+  _ = sitting.press("Vy{escape}")
+  _ = sitting.press("V{delete}s{down}{clear}2{down}{clear}3\r")
+  screen = sitting.press("Y= ")
+  expect screen.contains("Copy, 3 by 2") and screen.contains("off the chart")
+  expect sitting.press("o ").contains("2 × 3, 4 stitches")
+}
