@@ -4,6 +4,7 @@ import ./motif { black, box_motif, motif, with_motif }
 import ./samples { back, blue, chart_of, falling, full, red }
 import ./stitcher
 import ./stitches { Stitch }
+import ./symbols { Symbol }
 import ./typing {
   Sitting, clear, delete, down, escape, far_down, far_right, left, new_chart, right, up,
 }
@@ -135,4 +136,62 @@ test "the last copy comes back whole to a chart that has shrunk past its box" {
   screen = sitting.press("Y= ")
   expect screen.contains("Copy, 3 by 2") and screen.contains("off the chart")
   expect sitting.press("o ").contains("2 × 3, 4 stitches")
+}
+
+// What she can do to her threads. Each is at most one change, and `n` keeps their flosses apart.
+type Errand = next | add | recolor | remove | stitch | wipe | undo | redo | copy_all
+
+fn Errand.keys(self, n: Int) -> Text {
+  match self {
+    :next => "]"
+    :add => "aN{n}, Blue, #2040c0\r"
+    :recolor => "cN{n}, Rose, #c04060\r"
+    :remove => "-"
+    :stitch => "{right} "
+    :wipe => "V{delete}"
+    :undo => "u"
+    :redo => "r"
+    :copy_all => "Vy{escape}"
+  }
+}
+
+type Errands = List<Errand> where it.size <= 16
+
+test "Y floats the copy exactly when the chart has the very threads that she copied" (
+  errands: Errands,
+) {
+  var sitting = Sitting(chart_of(4, 2, []), (60, 18))
+
+  // Each version of the chart has its threads, with the number of the errand that added each.
+  first = Set.of(sitting.chart().setup.palette.threads.map(thread => (thread.symbol, -1)))
+  var versions = List.filled(1, first), at = 0, copied = Set<(Symbol, Int)>()
+
+  // Errands at random seldom free a symbol, so these lead up to that.
+  (emptying, freeing) = each((Errand.wipe, Errand.remove), (Errand.undo, Errand.undo))
+  opening: List<Errand> = [:add, :stitch, :copy_all, emptying, freeing]
+  for number, errand in opening + errands {
+    if errand is :recolor and sitting.state.editor.thread() is none { continue }
+    before = copy sitting.chart()
+    _ = sitting.press(errand.keys(number))
+    if errand is :undo {
+      at = max(at - 1, 0)
+    } else if errand is :redo {
+      at = min(at + 1, versions.size - 1)
+    } else if sitting.chart() != before {
+      threads = sitting.chart().setup.palette.threads.map(thread => {
+        versions[at].keys().first_where(had => had.0 == thread.symbol) else (thread.symbol, number)
+      })
+
+      at += 1
+      versions.truncate(at)
+      versions.push(Set.of(threads))
+    } else if errand is :copy_all and not before.by_place.is_empty() {
+      copied = versions[at].filter(had => before.stitches().any(one => one.thread == had.0))
+    }
+
+    if copied.is_empty() { continue }
+    screen = sitting.press("Y")
+    expect screen.contains(if versions[at].has_all(copied) { "Copy, " } else { "can't come back" })
+    _ = sitting.press(escape)
+  }
 }

@@ -86,6 +86,28 @@ fn Model.follow(edit self, gesture: Gesture) -> Bool {
   false
 }
 
+// Makes the gestures and then presses Space, both in the model and at the keyboard.
+fn Model.compare(edit self, edit sitting: Sitting, gestures: List<Gesture>) {
+  for gesture in gestures + [:put_down] {
+    (has_landed, screen) = (@follow(gesture), sitting.press(gesture.keys))
+    expect sitting.has_just(@all)
+    expect screen.contains("off the chart") == (gesture is :put_down and not has_landed)
+    if has_landed and not @originals.is_empty() { return }
+    expect screen.contains(", {@size.0} by {@size.1}")
+  }
+}
+
+// What she might do between dropping a copy and bringing it back.
+table Detour | keys: Text {
+  step       | "{right}{down}"
+  fill       | "2xf"
+  wipe       | "V{delete}"
+  move_all   | "Vmh {escape}"
+  outline    | "b {far_right}{far_down} "
+  undo       | "u"
+}
+
+type Detours = List<Detour> where it.size <= 3
 type Small = Int where 0 <= it < 8
 type Sketches = List<Sketch> where it.size <= 20
 type Gestures = List<Gesture> where it.size <= 10
@@ -95,6 +117,8 @@ test "boxes and pieces do what the plain model does" (
   from: (Small, Small),
   to: (Small, Small),
   gestures: Gestures,
+  meanwhile: Detours,
+  later: Gestures,
 ) {
   key = each("y", "m", delete)
 
@@ -122,11 +146,15 @@ test "boxes and pieces do what the plain model does" (
     size: (last.0 - first.0, last.1 - first.1),
   }
 
-  for gesture in gestures + [:put_down] {
-    (has_landed, screen) = (model.follow(gesture), sitting.press(gesture.keys))
-    expect sitting.has_just(model.all)
-    expect screen.contains("off the chart") == (gesture is :put_down and not has_landed)
-    if has_landed and key == "m" { return }
-    expect screen.contains(", {model.size.0} by {model.size.1}")
-  }
+  model.compare(edit sitting, gestures)
+  if key == "m" { return }
+
+  // The model's strands go on floating, whatever she does to the chart before Y.
+  _ = sitting.press(escape)
+  _ = sitting.press(meanwhile.map(detour => detour.keys).join(""))
+  cursor = sitting.state.editor.cursor
+  (model.all, model.at) =
+    (sitting.chart().stitches(), (min(cursor.x, width - 1), min(cursor.y, height - 1)))
+  _ = sitting.press("Y")
+  model.compare(edit sitting, later)
 }
