@@ -1,5 +1,5 @@
 #!/usr/bin/env python3
-"""Floats all of the largest chart in the built program, and times each key."""
+"""Floats all of the largest chart in the built program, brings it back, and times each key."""
 import statistics
 
 from driver import CLEAR, DOWN, LEFT, REDRAW, RIGHT, SIDE, Program
@@ -27,6 +27,15 @@ def time_keys(program, count):
         steps = [(RIGHT, "Column 2,"), (LEFT, "Column 1,")] * 10
         assert statistics.median(program.press(*step) for step in steps) < 0.25
 
+    def drawing():
+        """Erases a square and undoes that, a few times over, and returns the median time."""
+        seconds = []
+        for pressed, expected in [("e ", f"{SIDE}, {count - 1:,} st"), ("u", total)] * 4:
+            seconds.append(program.press(pressed + REDRAW, expected))
+            program.settle()
+        return statistics.median(seconds)
+
+    with_no_copy = drawing()
     key("V", f"Box, {SIDE} by {SIDE}")
     key("y", f"Copy, {SIDE} by {SIDE}")
     arrows()
@@ -39,6 +48,13 @@ def time_keys(program, count):
     arrows()
     key("?", "undo, redo")
     key("?", "Space put down")
+    program.press(ESCAPE, "Space stitch")
+
+    # Keeping the last copy doesn't slow her drawing. The margin is for a busy machine.
+    assert drawing() < 2 * with_no_copy + 0.1
+    key(" Y", f"Copy, {SIDE} by {SIDE}")  # The Space erases, so Y has a save to wait for.
+    arrows()
+    key(" ", total)
     program.press(ESCAPE, "Space stitch")
 
     key("V", "Box")
