@@ -39,6 +39,16 @@ pub type Editor {
 }
   // Moving a box or a piece never draws.
   claim @selection is none or not @is_pen_down
+  // While a copy floats, it's the last copy. So that's as she left it, however she leaves it.
+  claim if @selection is some(:piece(piece)) and piece.purpose is :copying {
+    @last_copy is some(kept) and identical(kept.piece, piece)
+  }
+  // Putting it down never takes its originals away.
+  claim if @last_copy is some(kept) { kept.piece.purpose is :copying }
+  // Nothing that she does with no box or piece changes it, on any screen.
+  claim every method {
+    if old @selection is none { identical(@last_copy, old @last_copy) }
+  }
 
 pub fn Editor.new(take start: Chart) -> Editor { Editor { history: History(start) } }
 

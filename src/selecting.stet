@@ -69,6 +69,8 @@ pub fn Editor.erase_box(edit self) {
 
 // Turns the box into a piece. Returns false, and keeps the box, if it holds nothing.
 pub fn Editor.pick_up(edit self, purpose: Purpose) -> Bool {
+  claim if not result or purpose is :moving { identical(@last_copy, old @last_copy) }
+
   some(:box(start)) = @selection else return false
   area = areas.between(start, @cursor)
   piece = pieces.pick_up(@history.chart, area, purpose) else return false
@@ -83,6 +85,26 @@ pub fn Editor.pick_up(edit self, purpose: Purpose) -> Bool {
 
 // Floats the last copy again, at the cursor. If it's refused, nothing changes.
 pub fn Editor.bring_back(edit self) {
+  claim if fails { identical(self, old self) }
+  claim succeeds
+    == (old @last_copy is some(kept)
+      and every noted in kept.added_at { @history.added_at(noted.0) == noted.1 })
+
+  claim if succeeds {
+    old @last_copy is some(kept)
+      and @selection is some(:piece(piece))
+      and identical(piece, kept.piece)
+  }
+
+  claim if succeeds {
+    @cursor.x == min(old @cursor.x, @setup().width - 1)
+      and @cursor.y == min(old @cursor.y, @setup().height - 1)
+      and not @is_pen_down
+      and @anchor is none
+  }
+
+  claim identical(@history, old @history) and @tool == old @tool and @selected == old @selected
+
   kept = @last_copy else fail NoCopy.nothing_copied
   if kept.added_at.any(((thread, step)) => @history.added_at(thread) != step) {
     fail NoCopy.thread_removed
@@ -93,6 +115,10 @@ pub fn Editor.bring_back(edit self) {
 
 // Its top left goes to the square that's nearest `at`, which may be a corner on the chart's edge.
 fn Editor.float(edit self, piece: Piece, at: Point) {
+  proved require if piece.purpose is :copying {
+    @last_copy is some(kept) and identical(kept.piece, piece)
+  }
+
   @lift()
   @selection = :piece(piece)
   @waiting_thread = @thread()?.symbol

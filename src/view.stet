@@ -62,10 +62,18 @@ pub fn show(edit state: App) {
 
 spec fn may_change(selection: Selection?, key: Key) -> Bool {
   match selection {
-    none => key is not :char('v') and key is not :char('V')
+    none => key is not :char('v') and key is not :char('V') and key is not :char('Y')
     some(:box(_)) => key is :delete | :backspace
     some(:piece(piece)) =>
       key is :char(' ') or (piece.purpose is :copying and key is :char('u') | :char('r'))
+  }
+}
+
+spec fn may_change_last_copy(selection: Selection?, key: Key) -> Bool {
+  match selection {
+    none => false
+    some(:box(_)) => key is :char('y')
+    some(:piece(piece)) => piece.purpose is :copying and key is :char('h') | :char('v') | :char('o')
   }
 }
 
@@ -78,6 +86,11 @@ fn handle_key(edit state: App, event: Event) -> Bool {
   // A box or a piece leaves the chart and its history alone, until she asks for a change.
   claim if event is :key(key, _) and not may_change(old state.editor.selection, key) {
     identical(state.editor.history, old state.editor.history)
+  }
+
+  // The last copy stays as she left it, until she makes another, or mirrors or turns it.
+  claim if event is :key(key, _) and not may_change_last_copy(old state.editor.selection, key) {
+    identical(state.editor.last_copy, old state.editor.last_copy)
   }
 
   :key(key, mods) = event else return false
