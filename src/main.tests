@@ -4,7 +4,8 @@ import tasks
 import unicode
 import extra/tui
 import server/scenarios {
-  HostProcess, becomes_true, main_host, read_file, read_file_bytes, start_command, write_file,
+  HostProcess, becomes_true, main_host, read_file, read_file_bytes, remove_file, start_command,
+  write_file,
 }
 import ./motif { box_motif, draw_motif }
 import ./paper { Leaf }
@@ -465,5 +466,78 @@ test "Y leaves the file alone, and the last copy isn't saved with the chart" wit
     reopened = start("a.stitch", " 4 stitches")
     press(reopened, "Y", "Nothing has been copied")
     expect quit(reopened, "q") == 0
+  })
+}
+
+type WayOut = q | capital_q | control_c | terminate | hang_up | interrupt
+
+fn leave(program: HostProcess, way: WayOut) {
+  match way {
+    :q => program.type_text("q")
+    :capital_q => program.type_text("Q")
+    :control_c => program.type_text("\x03")
+    :terminate => program.signal(:term)
+    :hang_up => program.signal(:hup)
+    :interrupt => program.signal(:int)
+  }
+}
+
+// Makes a chart with these keys, and returns its file's bytes.
+fn saved_after(keys: Str) -> List<u8> {
+  expect quit(start("other.stitch", " 0 stitches"), "{keys}q") == 0
+  saved = read_file_bytes("other.stitch") else panic("it wasn't saved")
+  remove_file("other.stitch")
+  saved
+}
+
+test "a chart whose file was replaced after its last save is rescued" with scenarios {
+  way = each(WayOut.all)
+  scenarios.run(main, autostart: false, () => {
+    other = saved_after(" ")
+    program = start("c.stitch", " 0 stitches")
+    press(program, "f", "2,400 stitches")
+    _ = tasks.sleep(3s)
+    write_file("c.stitch", other)
+    leave(program, way)
+    if way is :q {
+      expect program.wait_for_exit(5s) is none
+      expect screen(program).contains("something else changed the file")
+      leave(program, :capital_q)
+    }
+
+    expect program.wait_for_exit(5s) is some(code) and code != 0
+    if way is :q | :capital_q | :control_c { expect program.exit_code() == 1 }
+    expect program.terminal_output().contains("rescued-1.stitch")
+    expect read_file_bytes("c.stitch") == other
+    expect quit(start("rescued-1.stitch", "2,400 stitches"), "q") == 0
+  })
+}
+
+test "q waits for a file that was moved away, unless she has changed nothing" with scenarios {
+  scenarios.run(main, autostart: false, () => {
+    program = start("c.stitch", " 0 stitches")
+    press(program, "f", "2,400 stitches")
+    _ = tasks.sleep(3s)
+    saved = read_file_bytes("c.stitch") else panic("it wasn't saved")
+    remove_file("c.stitch")
+    expect quit(program, "q") is none and screen(program).contains("Not saved")
+    write_file("c.stitch", saved)
+    expect quit(program, "q") == 0
+
+    reopened = start("c.stitch", "2,400 stitches")
+    press(reopened, right, "Column 2")
+    remove_file("c.stitch")
+    expect quit(reopened, "q") == 0
+    expect read_file_bytes("c.stitch") is none and read_file_bytes("rescued-1.stitch") is none
+  })
+}
+
+test "q needs no room on the disk for a chart that's in its file" with scenarios {
+  scenarios.run(main, autostart: false, () => {
+    program = start("c.stitch", " 0 stitches")
+    press(program, "f", "2,400 stitches")
+    _ = tasks.sleep(3s)
+    main_host().edit_disk(disk => disk.free_bytes = 0)
+    expect quit(program, "q") == 0
   })
 }
