@@ -105,7 +105,7 @@ pub fn is_chart(path: Path) -> Bool uses files.read {
     and start.starts_with(signature)
 }
 
-fn encode(current: Chart) -> List<u8> { concat([signature, bytes.encode(current)]) }
+pub fn encode(current: Chart) -> List<u8> { concat([signature, bytes.encode(current)]) }
 
 // Reading tests the claims of Chart and Palette, so a file that breaks one is refused.
 fn decode(saved: [u8]) -> Chart? { bytes.try_decode<Chart>(try saved.strip_prefix(signature)) }

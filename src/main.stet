@@ -57,14 +57,23 @@ type State {
 
 fn State.is_saved(self) -> Bool { @saved_revision == @app.editor.history.revision }
 
+spec fn has_written(path: Path, current: Chart) -> Bool {
+  any ChartFile.save(_, target, saved) returned _ { target == path and saved == current }
+}
+
 fn State.save(edit self, path: Path) {
   // The chart counts as saved only once it has been.
   claim succeeds == @is_saved()
 
   // This spells out "had changes" without `is_saved`, which the code relies on too.
   claim if succeeds and old @saved_revision != old @app.editor.history.revision {
-    any ChartFile.save(_, target, saved) returned _ {
-      target == path and saved == @app.editor.chart()
+    has_written(path, @app.editor.chart())
+  }
+
+  // Once she has changed the chart, no earlier save will do, since anything may have had the file.
+  claim if succeeds and @app.editor.history.revision != 0 {
+    has_written(path, @app.editor.chart()) or any file_changes.snapshot(from, _) returned seen {
+      from == path and seen.bytes is some(held) and held == chart_file.encode(@app.editor.chart())
     }
   }
 

@@ -541,3 +541,60 @@ test "q needs no room on the disk for a chart that's in its file" with scenarios
     expect quit(program, "q") == 0
   })
 }
+
+// What she, or something else on her machine, may do while the chart is open.
+type Happening = stitch | undo | print | pause | remove | empty | replace | put_back
+type Happenings = List<Happening> where it.size <= 6
+
+test "whatever has happened to its file, a chart that she changed is kept" (
+  happenings: Happenings,
+  way: WayOut,
+) with scenarios {
+  // Happenings at random seldom leave time for a change to be saved, so these lead up to that.
+  opening: List<Happening> = each([:stitch, :pause], [:stitch, :undo, :print], [])
+  scenarios.run(main, autostart: false, () => {
+    other = saved_after("f")
+    write_file("c.stitch", saved_after("/ "))
+    program = start("c.stitch", " 1 stitch")
+    var hers = typing.new_chart(), taken = other
+    _ = hers.press("/ x")
+    var opened = copy hers.chart(), has_changed = false
+    for happening in opening + happenings {
+      if happening is :remove | :empty | :replace { taken = read_file_bytes("c.stitch") else taken }
+      match happening {
+        :undo if hers.chart() == opened => program.type_text("u")
+        :stitch | :undo => {
+          keys = if happening is :undo { "u" } else { "{right} " }
+          program.type_text(keys)
+          _ = hers.press(keys)
+          has_changed = true
+        }
+        :print => program.type_text("p")
+        :pause => _ = tasks.sleep(3s)
+        :remove => if read_file_bytes("c.stitch") is not none { remove_file("c.stitch") }
+        :empty => write_file("c.stitch", "")
+        :replace => write_file("c.stitch", other)
+        :put_back => write_file("c.stitch", taken)
+      }
+
+      _ = tasks.sleep(10ms)
+    }
+
+    (before, kept) = (read_file_bytes("c.stitch"), chart_file.encode(hers.chart()))
+    leave(program, way)
+    is_refused = program.wait_for_exit(1s) is none
+    if is_refused {
+      expect screen(program).contains("Not saved") and quit(program, "Q") == 1
+    }
+
+    (after, rescued) = (read_file_bytes("c.stitch"), read_file_bytes("rescued-1.stitch"))
+    expect is_refused == (way is :q and rescued is not none)
+    if not has_changed {
+      expect after == before and rescued is none
+    } else if before is none or before == other or before == List<u8>() {
+      expect after == before and rescued == kept
+    } else {
+      expect (after == kept and rescued is none) or (after == before and rescued == kept)
+    }
+  })
+}
