@@ -98,6 +98,18 @@ pub fn rescue(current: Chart) -> Text {
   }
 }
 
+// Whether the file has this very chart in it now. It's false if the file can't be read.
+pub fn holds(path: Path, current: Chart) -> Bool {
+  encoded = encode(current)
+  {
+    is_chart(path)
+      and file_changes.snapshot(path, encoded.size).bytes is some(held)
+      and held == encoded
+  } catch _ {
+    false
+  }
+}
+
 // Whether there's a file here that begins as a chart does, even if the rest is damaged.
 pub fn is_chart(path: Path) -> Bool uses files.read {
   io.stat(path)?.kind == :file

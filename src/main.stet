@@ -49,7 +49,7 @@ type Failure { message: LogLine }
 type State {
   app: App,
   file: ChartFile,
-  // The revision of the chart that needs no saving, if there is one.
+  // The revision of the chart that needs no saving, if there is one, as far as is known.
   saved_revision: Int? = 0,
   // Why the chart went to another file as the program was ending, and which.
   rescued: Failure? = none,
@@ -77,7 +77,11 @@ fn State.save(edit self, path: Path) {
     }
   }
 
-  if @is_saved() { return }
+  if @is_saved() {
+    if @app.editor.history.revision == 0 or chart_file.holds(path, @app.editor.chart()) { return }
+    @saved_revision = none
+  }
+
   @file.save(path, @app.editor.chart())
   @saved_revision = @app.editor.history.revision
 }
