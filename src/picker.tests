@@ -1,5 +1,5 @@
 import ./samples { blue, chart_of, full, red }
-import ./typing { Sitting, down, escape, right }
+import ./typing { Sitting, down, escape, new_chart, right, up }
 
 fn codes(sitting: Sitting) -> List<Text> {
   sitting.chart().setup.palette.threads.map(thread => thread.floss.code)
@@ -46,4 +46,52 @@ test "the needle has the thread that's shown, when the symbols are out of order"
       .sorted_by(each => each.place().start().x)
       .map(each => each.thread)
     == [0, 2, 2, 1]
+}
+
+test "a number that the catalog lacks changes nothing, and the dialog says what to do" {
+  (prefix, number) = each(
+    ("", "799"),
+    ("DMC ", "799"),
+    ("", "520"),
+    ("", "15"),
+    ("", "31"),
+    ("", "9999"),
+    ("", "334"),
+  )
+  var sitting = new_chart()
+  screen = sitting.press("{each("a", "c")}{prefix}{number}\r")
+  expect codes(sitting) == ["DMC 321"]
+  expect screen.contains("The catalog has no {number}.") and screen.contains("describe any floss")
+  _ = sitting.press(escape)
+  expect sitting.press("u").contains("Nothing to undo.")
+}
+
+test "a whole number, a name or a description gives its floss" {
+  (typed, floss) = each(
+    ("3799", "DMC 3799 Very Dark Pewter Gray"),
+    ("dmc 310", "DMC 310 Black"),
+    ("5200", "DMC B5200 Snow White"),
+    ("rose", "DMC 326 Very Dark Rose"),
+    ("DMC 799, Medium Delft Blue, #748eb6", "DMC 799 Medium Delft Blue"),
+  )
+
+  var sitting = new_chart()
+  _ = sitting.press("a{typed}\r")
+  expect sitting.state.editor.thread()?.floss is some(got) and "{got.code} {got.name}" == floss
+}
+
+test "the list shows partial matches, which the arrows can pick even if there's only one" {
+  (typed, keys, code) = each(
+    ("31", down, "DMC 317"),
+    ("31", up, "DMC 310"),
+    ("799", down, "DMC 3799"),
+    ("799", "\r{down}", "DMC 3799"),
+  )
+
+  var sitting = new_chart()
+  expect sitting.press("a{typed}").contains(code)
+  _ = sitting.press(keys)
+  expect sitting.selection().contains(code)
+  _ = sitting.press("\r")
+  expect codes(sitting) == ["DMC 321", code]
 }
