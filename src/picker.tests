@@ -1,5 +1,6 @@
+import ./catalog
 import ./samples { blue, chart_of, full, red }
-import ./typing { Sitting, down, escape, new_chart, right, up }
+import ./typing { Sitting, clear, down, escape, new_chart, right, up }
 
 fn codes(sitting: Sitting) -> List<Text> {
   sitting.chart().setup.palette.threads.map(thread => thread.floss.code)
@@ -94,4 +95,85 @@ test "the list shows partial matches, which the arrows can pick even if there's 
   expect sitting.selection().contains(code)
   _ = sitting.press("\r")
   expect codes(sitting) == ["DMC 321", code]
+}
+
+// Each number that's all or part of a code in the catalog.
+fn numbers_that_match() -> List<Text> {
+  var all = Set<Text>()
+  for floss in catalog.search("") {
+    digits = floss.code.trim_prefix("DMC ").trim_prefix("B")
+    if digits == "ECRU" { continue }
+    for from in 0..digits.size {
+      for to in from + 1..=digits.size { all.add(digits[from..to]) }
+    }
+  }
+
+  all.keys()
+}
+
+// The code of the floss that has just this number, if the catalog has it.
+fn exact_code(number: Str) -> List<Text> {
+  wanted = if number == "5200" { "DMC B5200" } else { "DMC {number}" }
+  catalog.search("").map(floss => floss.code).filter(code => code == wanted)
+}
+
+// Its one thread isn't from the catalog.
+fn with_one_thread() -> Sitting {
+  var sitting = Sitting(chart_of(4, 2, []), (60, 10))
+  _ = sitting.press("2--")
+  sitting
+}
+
+test "a number gives the floss with just that number, or none, however it's written" {
+  (before, after) = each(("a", ""), ("cDMC ", ""), ("a  dmc  ", " "), ("c", " Dmc"))
+  for number in numbers_that_match() {
+    var sitting = with_one_thread()
+    _ = sitting.press("{before}{number}{after}\r")
+    expect codes(sitting).filter(code => code != "RED") == exact_code(number)
+  }
+}
+
+test "each floss in the catalog can be had by its code" {
+  prefix = each("", "DMC ")
+  for floss in catalog.search("") {
+    var sitting = with_one_thread()
+    _ = sitting.press("c{prefix}{floss.code.trim_prefix("DMC ")}\r")
+    expect codes(sitting) == [floss.code]
+  }
+}
+
+table Retyping | keys: Text {
+  one          | "1"
+  three        | "3"
+  zero         | "0"
+  backspace    | "\x7f"
+  afresh       | "{clear}"
+  go_down      | "{down}"
+  go_up        | "{up}"
+}
+
+type Retypings = List<Retyping> where it.size <= 8
+
+test "an arrow picks from the list only until she changes the number" (presses: Retypings) {
+  var sitting = with_one_thread(), number = "3", is_picked = false
+  _ = sitting.press("c3")
+  for press in presses {
+    before = copy number
+    match press {
+      :one | :three | :zero => number.add(press.keys)
+      :backspace => _ = number.pop()
+      :afresh => number.clear()
+      :go_down | :go_up => is_picked = true
+    }
+
+    if number != before { is_picked = false }
+  }
+
+  _ = sitting.press(presses.map(press => press.keys).join(""))
+  highlighted = sitting.selection()
+  _ = sitting.press("\r")
+  got = codes(sitting).filter(code => code != "RED")
+  if not (is_picked or number.is_empty()) { expect got == exact_code(number) }
+  if is_picked { expect got.is_empty() == catalog.search(number).is_empty() }
+  expect got.all(code => highlighted.contains("{code} "))
 }
