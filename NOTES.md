@@ -21,12 +21,14 @@
 15. `Y` itself never changes my chart, its file or its undo history.
 16. What `Y` brings back has the shape that I left it in, and not whatever now lies where I boxed it.
 17. When I quit, press Ctrl-C, close the terminal or send SIGTERM, a chart that I've changed is in its file or in a rescued copy, unless neither can be written.
+18. Typing a floss's number never gives me a floss with another number, unless I pick it from the list.
 
 ## Other rules
 - A side of a chart has at most 999 squares, and a chart at most 72 threads, since that's how many symbols there are.
 - A square holds one full or half stitch, and a new one replaces it. Backstitch lies on top.
 - A line of backstitch is one stitch from each grid corner that it passes through to the next. Drawing over one replaces it.
 - A thread keeps its symbol for as long as it's in the chart, even if its color is changed. It can be removed only when it has no stitches.
+- A number is digits alone, with or without "DMC" as a word before or after it. Up, Down, Page Up or Page Down picks the floss that's then highlighted, even if the highlight can't move, and changing the text takes that back. Digits with other words, as in `33 rose`, are a search by name, and Enter takes what's highlighted.
 - A chart grows and shrinks at its right and bottom edges, and can't shrink past a stitch.
 - A box holds its squares' stitches, and each backstitch with both ends inside it or on its edge. For a corner, or a design that's one line along the grid, it takes the squares below or to the right, where they exist. `v` and `V` lift the pen and end a begun line, even if `V` finds no stitches. If a box holds nothing, `y` and `m` say so and it stays, but Delete ends it. Backspace erases a box, as Delete does.
 - A piece is as large as its box. The cursor is its top left square, which stays on the chart, and stays put in a turn. Centering leaves any odd square of margin to the right or below, and starts a piece that's too large at the first column or row.
