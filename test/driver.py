@@ -3,6 +3,7 @@ import fcntl
 import os
 import pty
 import select
+import signal
 import struct
 import termios
 import time
@@ -12,19 +13,21 @@ UP, DOWN, RIGHT, LEFT, CLEAR, REDRAW = "\x1b[A", "\x1b[B", "\x1b[C", "\x1b[D", "
 
 
 class Program:
-    def __init__(self):
+    def __init__(self, name="big.stitch"):
         self.pid, self.terminal = pty.fork()
         if self.pid == 0:
             fcntl.ioctl(0, termios.TIOCSWINSZ, struct.pack("HHHH", 24, 80, 0, 0))
+            for ending in [signal.SIGINT, signal.SIGHUP]:
+                signal.signal(ending, signal.SIG_DFL)  # A job in the background may ignore these.
             program = os.environ["PROGRAM"]
-            os.execve(program, [program, "big.stitch"], {"TERM": "xterm-256color"})
+            os.execve(program, [program, name], {"TERM": "xterm-256color"})
 
-    def press(self, keys, expected):
+    def press(self, keys, expected, patience=120):
         """Types the keys, waits for the screen to show the text, and returns the seconds taken."""
         started, output = time.time(), b""
         os.write(self.terminal, keys.encode())
         while expected.encode() not in output:
-            assert time.time() - started < 120, f"never showed {expected}: {output[-2000:]}"
+            assert time.time() - started < patience, f"never showed {expected}: {output[-2000:]}"
             if select.select([self.terminal], [], [], 0.2)[0]:
                 output += os.read(self.terminal, 1 << 16)
             elif output:
@@ -40,11 +43,36 @@ class Program:
         while select.select([self.terminal], [], [], 0.3)[0]:
             os.read(self.terminal, 1 << 16)
 
-    def quit(self):
-        os.write(self.terminal, b"q")
+    def type(self, keys):
+        """Types the keys, unless the program has already ended."""
         try:
-            while os.read(self.terminal, 1 << 16):
-                pass
+            os.write(self.terminal, keys.encode())
         except OSError:
-            pass  # That's how a terminal reports its end.
-        assert os.waitpid(self.pid, 0)[1] == 0
+            pass
+
+    def close_terminal(self):
+        os.close(self.terminal)
+        self.terminal = None
+
+    def wait(self):
+        """Waits for the program to end, and returns its status."""
+        if self.terminal is not None:
+            try:
+                while os.read(self.terminal, 1 << 16):
+                    pass
+            except OSError:
+                pass  # That's how a terminal reports its end.
+        return os.waitpid(self.pid, 0)[1]
+
+    def quit(self):
+        self.type("q")
+        assert self.wait() == 0
+
+
+def expect_only(names, stitches):
+    """The folder has just these files, and the last of them opens with so many stitches."""
+    assert sorted(os.listdir()) == names, os.listdir()
+    program = Program(names[-1])
+    program.press("", f"{SIDE} × {SIDE}")
+    program.press(REDRAW, f"{SIDE}, {stitches:,} st", patience=10)
+    program.quit()
