@@ -598,3 +598,40 @@ test "whatever has happened to its file, a chart that she changed is kept" (
     }
   })
 }
+
+type Ways = List<(Gap, WayOut)> where it.size <= 4
+
+table Gap | length: Duration {
+  at_once | 0s
+  quickly | 100ms
+  soon    | 300ms
+}
+
+test "once it's ending, no other way out stops the save or the rescue" (first: WayOut, more: Ways)
+    with scenarios {
+  is_emptied = each(false, true)
+  scenarios.run(main, autostart: false, () => {
+    kept = saved_after("f")
+    program = start("c.stitch", " 0 stitches")
+    if is_emptied { write_file("c.stitch", "") }
+    press(program, "f", "2,400 stitches")
+
+    // This makes a small chart as slow to save as a large one.
+    scenarios.set_disk_fault(:slow(1s))
+    leave(program, if is_emptied and first is :q { :capital_q } else { first })
+    for (gap, way) in more {
+      _ = tasks.sleep(gap.length)
+      leave(program, way)
+    }
+
+    expect program.wait_for_exit(5m) is not none
+    names = main_host().edit_disk(disk => disk.files.keys()).sorted()
+    if is_emptied {
+      expect read_file_bytes("rescued-1.stitch") == kept and read_file("c.stitch") == ""
+      expect names == ["c.stitch", "rescued-1.stitch"]
+      expect program.terminal_output().contains("it's in rescued-1.stitch")
+    } else {
+      expect read_file_bytes("c.stitch") == kept and names == ["c.stitch"]
+    }
+  })
+}
