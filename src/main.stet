@@ -5,7 +5,9 @@ import cli
 import file_changes
 import io
 import screen_io { ScreenIo }
+import sockets
 import terminal
+import unix { SignalKind }
 import extra/term_ui as ui
 import ./app { App, Message }
 import ./chart { Chart }
@@ -42,9 +44,14 @@ claim never uses ui.quit except [State.serve]
 // How long the program has to finish after a signal such as SIGTERM.
 const time_to_stop = 5s
 
+const stop_signals: List<SignalKind> = [:int, :term, :hup, :quit]
+
 const save_interval = 2s
 
 type Failure { message: LogLine }
+
+// Prints the message, and returns the exit code.
+fn Failure.report(self) -> u8 { io.report(1, "stitch: {@message}") }
 
 type State {
   app: App,
@@ -194,8 +201,7 @@ fn finish(edit state: State, path: Path) {
   if state.rescued is some(failure) { fail failure }
 }
 
-fn run(path: Path, pdf_path: Path) -> ui.Ending {
-  var state = load(path)
+fn run(edit state: State, path: Path, pdf_path: Path) -> ui.Ending {
   screen_options = ui.Options { uses_mouse: false, uses_alt: false }
   (ending, received) = terminal.full_screen(time_to_stop, screen => with ScreenIo = screen.io() {
     ui.run(edit state, screen_options, (edit draft, edit provider) => with ui.View = edit provider {
@@ -217,12 +223,15 @@ fn main() -> u8 {
   options = cli.read<Options>("stitch") catch e { return cli.report(e) }
   name = options.file.text().split('/').last() else panic("a split has at least one part")
   pdf_path: Path = if options.pdf is some(out) { out.path() } else { "./{name}.pdf" }
-  ending = run(options.file.path(), pdf_path) catch failure {
-    return io.report(1, "stitch: {failure.message}")
-  }
+  path = options.file.path()
+  var state = load(path) catch failure { return failure.report() }
 
-  match ending {
-    :quit => 0
-    :interrupted => 130  // as a shell reports Ctrl-C
-  }
+  // From here on a signal can close the screen, but can't cut short what comes after that.
+  sockets.ignore_signals(stop_signals, () => {
+    ending = run(edit state, path, pdf_path) catch failure { return failure.report() }
+    match ending {
+      :quit => 0
+      :interrupted => 130  // as a shell reports Ctrl-C
+    }
+  })
 }
