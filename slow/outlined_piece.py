@@ -7,19 +7,10 @@ import os
 import sys
 
 sys.path.insert(0, os.path.join(os.path.dirname(os.path.abspath(__file__)), "..", "test"))
-from driver import DOWN, LEFT, RIGHT, SIDE, UP
-from largest_piece import ESCAPE, start_largest, time_keys
+from driver import DOWN, LEFT, RIGHT, SIDE, UP, repeat_design
+from largest_piece import start_largest, time_keys
 
 program = start_largest()
 program.press(f"/ b {RIGHT} {DOWN} {LEFT} {UP} x", " 5 stitches")
-
-# Each copy doubles the design, first across and then down.
-for near, far in [(RIGHT, "\x1b[1;2C"), (DOWN, "\x1b[1;2B")]:
-    size = 1
-    while size < SIDE:
-        distance = min(size, SIDE - size)
-        program.press(f"Vy{far * (distance // 10)}{near * (distance % 10)} {ESCAPE}s", "Title")
-        program.press(ESCAPE, "Space stitch")
-        size += distance
-
+repeat_design(program, (1, 1), (SIDE, SIDE))
 time_keys(program, SIDE * SIDE + 2 * SIDE * (SIDE + 1))

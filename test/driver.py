@@ -10,6 +10,7 @@ import time
 
 SIDE = 999
 UP, DOWN, RIGHT, LEFT, CLEAR, REDRAW = "\x1b[A", "\x1b[B", "\x1b[C", "\x1b[D", "\x15", "\x0c"
+DELETE, ESCAPE = "\x1b[3~", "\x1b"
 
 
 class Program:
@@ -76,3 +77,13 @@ def expect_only(names, stitches):
     program.press("", f"{SIDE} × {SIDE}")
     program.press(REDRAW, f"{SIDE}, {stitches:,} st", patience=10)
     program.quit()
+
+
+def repeat_design(program, size, wanted):
+    """Copies the design across and then down, doubling it each time, until it's the size wanted."""
+    for near, far, length, end in zip([RIGHT, DOWN], ["\x1b[1;2C", "\x1b[1;2B"], size, wanted):
+        while length < end:
+            distance = min(length, end - length)
+            program.press(f"Vy{far * (distance // 10)}{near * (distance % 10)} {ESCAPE}s", "Title")
+            program.press(ESCAPE, "Space stitch")
+            length += distance

@@ -2,9 +2,7 @@
 """Floats all of the largest chart in the built program, brings it back, and times each key."""
 import statistics
 
-from driver import CLEAR, DOWN, LEFT, REDRAW, RIGHT, SIDE, Program
-
-DELETE, ESCAPE = "\x1b[3~", "\x1b"
+from driver import CLEAR, DELETE, DOWN, ESCAPE, LEFT, REDRAW, RIGHT, SIDE, Program
 
 
 def start_largest():
