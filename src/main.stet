@@ -41,6 +41,12 @@ claim never uses io.save except [print]
 // Keys quit in only one place, which keeps her chart first.
 claim never uses ui.quit except [State.serve]
 
+// Nothing sets a time limit for ending until her chart has been seen to, since no limit suits every
+// chart and machine. These are the only two calls here that can set one.
+claim never uses Signals.catch except [terminal.full_screen, sockets.ignore_signals]
+claim before terminal.full_screen(grace, _) { grace == forever }
+claim before Signals.exit_with_signal(_) { finish returned _ or finish failed _ }
+
 // How long the program has to finish after a signal such as SIGTERM.
 const time_to_stop = 5s
 

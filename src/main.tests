@@ -609,15 +609,17 @@ table Gap | length: Duration {
 
 test "once it's ending, no other way out stops the save or the rescue" (first: WayOut, more: Ways)
     with scenarios {
-  is_emptied = each(false, true)
+  (is_emptied, busy_with) = (each(false, true), each("", "p"))
   scenarios.run(main, autostart: false, () => {
     kept = saved_after("f")
     program = start("c.stitch", " 0 stitches")
     if is_emptied { write_file("c.stitch", "") }
     press(program, "f", "2,400 stitches")
 
-    // This makes a small chart as slow to save as a large one.
+    // This makes a small chart as slow to save or print as a large one.
     scenarios.set_disk_fault(:slow(1s))
+    program.type_text(busy_with)
+    _ = tasks.sleep(500ms)
     leave(program, if is_emptied and first is :q { :capital_q } else { first })
     for (gap, way) in more {
       _ = tasks.sleep(gap.length)
@@ -625,7 +627,10 @@ test "once it's ending, no other way out stops the save or the rescue" (first: W
     }
 
     expect program.wait_for_exit(5m) is not none
-    names = main_host().edit_disk(disk => disk.files.keys()).sorted()
+    names = main_host()
+      .edit_disk(disk => disk.files.keys())
+      .sorted()
+      .filter(name => name != "c.stitch.pdf")
     if is_emptied {
       expect read_file_bytes("rescued-1.stitch") == kept and read_file("c.stitch") == ""
       expect names == ["c.stitch", "rescued-1.stitch"]
