@@ -46,7 +46,7 @@
 - A lone stitch gets no offer if nothing is in reach, or nothing in as many strands. The screen says so, and she can erase the stitch or keep it.
 - The thread estimate is the length of each stitch on the front and the back, times its strands, plus 50% for starts, ends and carries. A skein is 8 m of six strands. Fabric has a margin of 3 inches on each side. A thread with no stitches isn't in the key or the shopping list.
 - The chart is saved every two seconds while it has changes, and at the end. While a piece floats, changes are saved at once, so that no arrow waits for a save. If saving fails, or something else has changed the file, the screen says so and `q` doesn't quit. `Q`, Ctrl-C or a signal then puts the chart in a new file, rescued-N.stitch in the working folder, and the program fails with a message. If that can't be written either, `Q` says so and doesn't quit, but Ctrl-C or a signal loses the changes.
-- Once the program is ending, no further Ctrl-C, signal or closed terminal stops the save, the rescued copy or the message that names it. Only a forced kill does.
+- Once the program is ending, no further Ctrl-C, signal or closed terminal stops the save, the rescued copy or the message that names it. Only a forced kill does. Ending has no time limit: a search or a print that has begun is finished first, and so is what's being drawn, if the terminal has stalled and isn't closed.
 - Once she has changed the chart, even if she has undone that since, a file that no longer holds it is a failed save. The file is looked at when she prints and as the program ends, as well as at each save. It's left alone, and isn't made again if it has been removed. Saving carries on if it's put back as it was.
 - Printing replaces the file that has the PDF's name, unless that's a chart or has the open chart's name. A new chart gets its file when it's first changed or printed.
 - Undo goes back to when the file was opened.

@@ -6,6 +6,7 @@ import file_changes
 import io
 import screen_io { ScreenIo }
 import sockets
+import tasks
 import terminal
 import unix { SignalKind }
 import extra/term_ui as ui
@@ -46,11 +47,6 @@ claim never uses ui.quit except [State.serve]
 claim never uses Signals.catch except [terminal.full_screen, sockets.ignore_signals]
 claim before terminal.full_screen(grace, _) { grace == forever }
 claim before Signals.exit_with_signal(_) { finish returned _ or finish failed _ }
-
-// How long the program has to finish after a signal such as SIGTERM.
-const time_to_stop = 5s
-
-const stop_signals: List<SignalKind> = [:int, :term, :hup, :quit]
 
 const save_interval = 2s
 
@@ -203,24 +199,44 @@ fn load(path: Path) -> State {
 
 // Saves what's left, however the program ended.
 fn finish(edit state: State, path: Path) {
+  claim if succeeds { last State.save returned _ }
+  claim old state.rescued is not none or State.save_or_rescue called
+
   if state.rescued is none { state.save_or_rescue(path) }
   if state.rescued is some(failure) { fail failure }
 }
 
-fn run(edit state: State, path: Path, pdf_path: Path) -> ui.Ending {
+// Runs `f`, and cancels it at SIGINT, which goes in `received`. That gets no further, since
+// `full_screen` would end the program at a second one, even with her chart unsaved. It has to see
+// the other signals, or they couldn't end a program that's suspended.
+fn until_interrupt(edit received: SignalKind?, f: fn() -> ui.Ending) -> ui.Ending {
+  sockets.ignore_signals([:int], () => sockets.receive_signals([:int], signals => {
+    tasks.cancel_when_with(edit received, f, (edit first) => { first = signals.next() })
+  }))
+}
+
+fn run(edit state: State, edit received: SignalKind?, path: Path, pdf_path: Path) -> ui.Ending {
+  // However the screen closes, her chart is seen to.
+  claim finish returned _ or (fails and finish failed _)
+
   screen_options = ui.Options { uses_mouse: false, uses_alt: false }
-  (ending, received) = terminal.full_screen(time_to_stop, screen => with ScreenIo = screen.io() {
-    ui.run(edit state, screen_options, (edit draft, edit provider) => with ui.View = edit provider {
-      view.show(edit draft.app)
-      draft.serve(path, pdf_path)
+  (ending, signal) = terminal.full_screen(forever, screen => with ScreenIo = screen.io() {
+    until_interrupt(edit received, () => {
+      ui.run(
+        edit state,
+        screen_options,
+        (edit draft, edit provider) => with ui.View = edit provider {
+          view.show(edit draft.app)
+          draft.serve(path, pdf_path)
+        },
+      )
     })
   }) catch e {
     finish(edit state, path)
     fail Failure { message: "can't use the terminal: {e}" }
   }
 
-  // If a signal stopped the program, it exits by that signal once main has returned.
-  if received is some(signal) { Signals.exit_with_signal(signal) }
+  received = signal else received
   finish(edit state, path)
   ending
 }
@@ -231,13 +247,21 @@ fn main() -> u8 {
   pdf_path: Path = if options.pdf is some(out) { out.path() } else { "./{name}.pdf" }
   path = options.file.path()
   var state = load(path) catch failure { return failure.report() }
+  var received: SignalKind? = none
 
   // From here on a signal can close the screen, but can't cut short what comes after that.
-  sockets.ignore_signals(stop_signals, () => {
-    ending = run(edit state, path, pdf_path) catch failure { return failure.report() }
+  exit_code = sockets.ignore_signals([:int, :term, :hup, :quit], () => {
+    ending = run(edit state, edit received, path, pdf_path) catch failure {
+      return failure.report()
+    }
+
     match ending {
       :quit => 0
       :interrupted => 130  // as a shell reports Ctrl-C
     }
   })
+
+  // If a signal stopped the program, it exits by that signal once main has returned.
+  if received is some(signal) { Signals.exit_with_signal(signal) }
+  exit_code
 }

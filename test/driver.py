@@ -14,14 +14,17 @@ DELETE, ESCAPE = "\x1b[3~", "\x1b"
 
 
 class Program:
-    def __init__(self, name="big.stitch"):
+    def __init__(self, name="big.stitch", in_shell=False):
+        """With `in_shell`, it starts a shell instead, where $PROGRAM can be run as a job."""
         self.pid, self.terminal = pty.fork()
         if self.pid == 0:
             fcntl.ioctl(0, termios.TIOCSWINSZ, struct.pack("HHHH", 24, 80, 0, 0))
             for ending in [signal.SIGINT, signal.SIGHUP]:
                 signal.signal(ending, signal.SIG_DFL)  # A job in the background may ignore these.
             program = os.environ["PROGRAM"]
-            os.execve(program, [program, name], {"TERM": "xterm-256color"})
+            command = ["bash", "--norc", "-i"] if in_shell else [program, name]
+            variables = {"TERM": "xterm-256color", "PROGRAM": program, "HISTFILE": ""}
+            os.execvpe(command[0], command, variables)
 
     def press(self, keys, expected, patience=120):
         """Types the keys, waits for the screen to show the text, and returns the seconds taken."""
