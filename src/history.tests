@@ -1,5 +1,5 @@
 import ./samples { back, blue, chart_of, full, half, pink, red }
-import ./typing { Sitting, clear, delete, down, escape, right }
+import ./typing { Sitting, clear, delete, down, escape, new_chart, right }
 
 // Each way that she can change a chart. Each ends on the drawing screen, and is at most one change.
 table Gesture | keys: Text {
@@ -80,4 +80,22 @@ test "a thread that takes over a symbol is told from each that had it before" {
 
   _ = sitting.press("-")
   expect sitting.state.editor.history.added_at(blue) is none
+}
+
+test "undoing or redoing another thread's removal leaves hers in the needle" {
+  (keys, code) = each(("2u", "DMC 335"), ("u2r", "DMC 310"))
+  var sitting = new_chart()
+  _ = sitting.press("a310\ra335\r1-{keys} ")
+  expect sitting.chart().stitches().map(one => sitting.chart().setup.palette.floss(one.thread).code)
+    == [code]
+}
+
+test "under a copy, an undo doesn't swap her thread for one that had the same symbol" {
+  var sitting = Sitting(chart_of(4, 2, [full(0, 0, red)]))
+  _ = sitting.press("3-a310\rvyu")
+  expect sitting.selection() == "PINK Pink"
+  for keys in ["u", escape] {
+    _ = sitting.press(keys)
+    expect sitting.selection() == "PINK Pink"
+  }
 }
