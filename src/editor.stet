@@ -182,7 +182,17 @@ pub fn Editor.remove_thread(edit self) {
   @set_up(changed)
 }
 
+// Whether the thread that was in the needle still is, if it's in the chart. One step of the history
+// can't give its symbol to another.
+spec fn keeps_thread(before: Editor, after: Editor) -> Bool {
+  if before.thread() is some(held) and after.setup().palette.has(held.symbol) {
+    after.thread()?.symbol == held.symbol
+  }
+}
+
 pub fn Editor.undo(edit self) -> Bool {
+  claim keeps_thread(old self, self)
+
   is_undone = @history.undo()
   @lift()
   @settle()
@@ -191,6 +201,8 @@ pub fn Editor.undo(edit self) -> Bool {
 }
 
 pub fn Editor.redo(edit self) -> Bool {
+  claim keeps_thread(old self, self)
+
   is_redone = @history.redo()
   @lift()
   @settle()

@@ -99,3 +99,19 @@ test "under a copy, an undo doesn't swap her thread for one that had the same sy
     expect sitting.selection() == "PINK Pink"
   }
 }
+
+test "u and r never swap the thread in the needle while it's in the chart" (gestures: Gestures) {
+  var sitting = Sitting(chart_of(5, 3, [full(0, 0, blue)]), (60, 18))
+
+  // Gestures at random seldom shift the palette, so these lead up to that.
+  opening: List<Gesture> = [:remove, :add_black, :next_thread, :remove]
+  for gesture in opening + gestures { _ = sitting.press(gesture.keys) }
+  _ = sitting.press(each("", "Vy"))
+  for key in ["u", "r"].map(key => key.repeat(opening.size + gestures.size)).join("").chars {
+    held = sitting.state.editor.thread()?.symbol
+    _ = sitting.press("{key}")
+    if held is some(symbol) and sitting.chart().setup.palette.has(symbol) {
+      expect sitting.state.editor.thread()?.symbol == symbol
+    }
+  }
+}
