@@ -22,6 +22,7 @@
 16. What `Y` brings back has the shape that I left it in, and not whatever now lies where I boxed it.
 17. When I quit, press Ctrl-C, close the terminal or send SIGTERM, a chart that I've changed is in its file or in a rescued copy, unless neither can be written.
 18. Typing a floss's number never gives me a floss with another number, unless I pick it from the list.
+19. Undo and redo never swap the thread in my needle while it's still in the chart.
 
 ## Other rules
 - A side of a chart has at most 999 squares, and a chart at most 72 threads, since that's how many symbols there are.
@@ -37,7 +38,7 @@
 - A thread whose color changes, by `c`, undo or redo, is the same thread, so a copy changes color with the chart, whether it's floating or `Y` brings it back later.
 - The last copy is the piece that she last picked up with `y`, mirrored and turned as she left it, whether she put it down, dropped it or had it dropped by `u` or `r`. A move doesn't replace it, and nor does `y` on a box that holds nothing. It isn't saved with the chart.
 - `Y` floats the last copy with its top left at the cursor's square, or from a corner at the square that `v` would take. It lifts the pen and ends a begun line. If nothing has been copied since the chart was opened, it says so and does nothing else. With a box or a piece, it does nothing.
-- After a box or a piece, the cursor stays where it is, and she has the tool and the thread that she had before, unless `u` or `r` has taken that thread away.
+- After a box or a piece, the cursor stays where it is, and she has the tool and the thread that she had before, unless `u` or `r` has taken that thread away. If they have brought it back again, she gets it at Esc, since they never swap the thread in her needle themselves.
 - The screen scrolls to show all of a box or a piece if that fits, and otherwise follows the cursor.
 - With all of a full 999 by 999 chart floating, an arrow takes under a quarter of a second, and any other key under five seconds. With all of it copied, `Y` takes under five seconds too, and keeping that copy doesn't slow her drawing. The whole help can be read at 80 by 24.
 - The carry is measured from hole to hole: the straight line, in squares, between the nearest holes of two stitches. Stitches that touch, even at a corner, are 0 apart, and a carry of 3 crosses three bare squares. A half stitch is measured from any corner of its square, and a backstitch from its two ends. So a cross can be lone though a long backstitch of its color passes over it.
@@ -49,7 +50,7 @@
 - Once the program is ending, no further Ctrl-C, signal or closed terminal stops the save, the rescued copy or the message that names it. Only a forced kill does. Ending has no time limit: a search or a print that has begun is finished first, and so is what's being drawn, if the terminal has stalled and isn't closed.
 - Once she has changed the chart, even if she has undone that since, a file that no longer holds it is a failed save. The file is looked at when she prints and as the program ends, as well as at each save. It's left alone, and isn't made again if it has been removed. Saving carries on if it's put back as it was.
 - Printing replaces the file that has the PDF's name, unless that's a chart or has the open chart's name. A new chart gets its file when it's first changed or printed.
-- Undo goes back to when the file was opened.
+- Undo goes back to when the file was opened. If undo or redo takes away the thread in her needle, she gets the one that's now at its place in the list, or else the last.
 - A page has 50 by 60 squares of its own, or 30 by 40 in large print. It repeats the overlap from the pages to its left and above. A backstitch is counted on the page that has its middle.
 - On paper, each line of backstitch that's connected on that page has a tag with its symbol. The tag goes where the line's first stitch has the most room from other tags and half stitches' symbols, but it can cover one where several outlines crowd a square. Backstitch needn't always be readable without color, and gets no more sheets.
 - A line or a tag can hide the symbol under it. So where a full or half stitch touches the box around a backstitch, that page is followed by a copy with no backstitch, which counts no stitches.

@@ -33,8 +33,8 @@ pub type Editor {
   pub readonly anchor: Point? = none,
   // While there is one, the tool is set aside.
   pub readonly selection: Selection? = none,
-  // The thread that was in the needle when the piece began to float.
-  waiting_thread: Symbol? = none,
+  // The thread that was in the needle when the piece began to float, and the step that added it.
+  waiting_thread: (Symbol, Int?)? = none,
   pub readonly last_copy: LastCopy? = none,
 }
   // Moving a box or a piece never draws.
@@ -193,21 +193,29 @@ spec fn keeps_thread(before: Editor, after: Editor) -> Bool {
 pub fn Editor.undo(edit self) -> Bool {
   claim keeps_thread(old self, self)
 
+  held = @thread()?.symbol
   is_undone = @history.undo()
-  @lift()
-  @settle()
-  @settle_piece()
+  @settle_after_step(held)
   is_undone
 }
 
 pub fn Editor.redo(edit self) -> Bool {
   claim keeps_thread(old self, self)
 
+  held = @thread()?.symbol
   is_redone = @history.redo()
+  @settle_after_step(held)
+  is_redone
+}
+
+// An undo or a redo can shift the palette, so the thread that was in the needle is found again.
+fn Editor.settle_after_step(edit self, held: Symbol?) {
   @lift()
   @settle()
   @settle_piece()
-  is_redone
+  if held is some(symbol) and @setup().palette.has(symbol) {
+    @selected = @setup().palette.position(symbol)
+  }
 }
 
 // Brings the cursor and the needle back within a chart or a palette that has shrunk.

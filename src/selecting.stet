@@ -121,7 +121,7 @@ fn Editor.float(edit self, piece: Piece, at: Point) {
 
   @lift()
   @selection = :piece(piece)
-  @waiting_thread = @thread()?.symbol
+  @waiting_thread = @thread().map(held => (held.symbol, @history.added_at(held.symbol)))
   @jump_to(at)
 }
 
@@ -163,14 +163,20 @@ pub fn Editor.put_down(edit self) -> Bool {
   true
 }
 
-pub fn Editor.drop_selection(edit self) { @selection = none }
+// If an undo took her thread away under the piece and a redo brought it back, she gets it back now.
+pub fn Editor.drop_selection(edit self) {
+  if @selection is some(:piece(_))
+      and @waiting_thread is some((symbol, step))
+      and @history.added_at(symbol) == step {
+    @selected = @setup().palette.position(symbol)
+  }
 
-// An undo or a redo can shift the palette under a floating piece, or take one of its threads away.
-// That thread's symbol could then go to another, so the piece has to be dropped at once.
+  @selection = none
+}
+
+// An undo or a redo can take away one of a floating piece's threads. That thread's symbol could
+// then go to another, so the piece has to be dropped at once.
 fn Editor.settle_piece(edit self) {
   some(:piece(piece)) = @selection else return
-  if not piece.threads.all(thread => @setup().palette.has(thread)) { @drop_selection() }
-  if @waiting_thread is some(thread) and @setup().palette.has(thread) {
-    @selected = @setup().palette.position(thread)
-  }
+  if not piece.threads.all(thread => @setup().palette.has(thread)) { @selection = none }
 }
