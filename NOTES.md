@@ -1,7 +1,7 @@
 # Notes
 
 ## Open questions
-1. What should `Y` do once one of the last copy's threads has been removed, by `-`, undo or redo? It can't add the thread, since it never changes the chart, and a stitch must land in its own thread. For now it says why and does nothing else, and it works again once undo or redo brings that thread back. A thread that's added with `a` is another thread, even if it has the same symbol or the same floss.
+1. Should a number that's typed with other words have to match exactly too? The ticket's rule is for a number alone, and names work as before, so `799 gray` and Enter still takes what's highlighted, DMC 3799 Very Dark Pewter Gray.
 
 ## Rules that must always hold
 1. No two of my threads share a symbol.
@@ -29,7 +29,7 @@
 - A square holds one full or half stitch, and a new one replaces it. Backstitch lies on top.
 - A line of backstitch is one stitch from each grid corner that it passes through to the next. Drawing over one replaces it.
 - A thread keeps its symbol for as long as it's in the chart, even if its color is changed. It can be removed only when it has no stitches.
-- A number is digits alone, with or without "DMC" as a word before or after it. Up, Down, Page Up or Page Down picks the floss that's then highlighted, even if the highlight can't move, and changing the text takes that back. Digits with other words, as in `33 rose`, are a search by name, and Enter takes what's highlighted.
+- A number is digits alone, with or without "DMC" as a word before or after it. Up, Down, Page Up or Page Down picks the floss that's then highlighted, even if the highlight can't move, and changing the text takes that back.
 - A chart grows and shrinks at its right and bottom edges, and can't shrink past a stitch.
 - A box holds its squares' stitches, and each backstitch with both ends inside it or on its edge. For a corner, or a design that's one line along the grid, it takes the squares below or to the right, where they exist. `v` and `V` lift the pen and end a begun line, even if `V` finds no stitches. If a box holds nothing, `y` and `m` say so and it stays, but Delete ends it. Backspace erases a box, as Delete does.
 - A piece is as large as its box. The cursor is its top left square, which stays on the chart, and stays put in a turn. Centering leaves any odd square of margin to the right or below, and starts a piece that's too large at the first column or row.
@@ -38,6 +38,7 @@
 - A thread whose color changes, by `c`, undo or redo, is the same thread, so a copy changes color with the chart, whether it's floating or `Y` brings it back later.
 - The last copy is the piece that she last picked up with `y`, mirrored and turned as she left it, whether she put it down, dropped it or had it dropped by `u` or `r`. A move doesn't replace it, and nor does `y` on a box that holds nothing. It isn't saved with the chart.
 - `Y` floats the last copy with its top left at the cursor's square, or from a corner at the square that `v` would take. It lifts the pen and ends a begun line. If nothing has been copied since the chart was opened, it says so and does nothing else. With a box or a piece, it does nothing.
+- Once one of the last copy's threads has been removed, `Y` says why and does nothing else, until undo or redo brings back that very thread. One that's added with `a` is another thread, even if it has the same symbol or the same floss.
 - After a box or a piece, the cursor stays where it is, and she has the tool and the thread that she had before, unless `u` or `r` has taken that thread away. If they have brought it back again, she gets it at Esc, since they never swap the thread in her needle themselves.
 - The screen scrolls to show all of a box or a piece if that fits, and otherwise follows the cursor.
 - With all of a full 999 by 999 chart floating, an arrow takes under a quarter of a second, and any other key under five seconds. With all of it copied, `Y` takes under five seconds too, and keeping that copy doesn't slow her drawing. The whole help can be read at 80 by 24.
@@ -49,8 +50,9 @@
 - The chart is saved every two seconds while it has changes, and at the end. While a piece floats, changes are saved at once, so that no arrow waits for a save. If saving fails, or something else has changed the file, the screen says so and `q` doesn't quit. `Q`, Ctrl-C or a signal then puts the chart in a new file, rescued-N.stitch in the working folder, and the program fails with a message. If that can't be written either, `Q` says so and doesn't quit, but Ctrl-C or a signal loses the changes.
 - Once the program is ending, no further Ctrl-C, signal or closed terminal stops the save, the rescued copy or the message that names it. Only a forced kill does. Ending has no time limit: a search or a print that has begun is finished first, and so is what's being drawn, if the terminal has stalled and isn't closed.
 - Once she has changed the chart, even if she has undone that since, a file that no longer holds it is a failed save. The file is looked at when she prints and as the program ends, as well as at each save. It's left alone, and isn't made again if it has been removed. Saving carries on if it's put back as it was.
-- Printing replaces the file that has the PDF's name, unless that's a chart or has the open chart's name. A new chart gets its file when it's first changed or printed.
+- Printing replaces the file that has the PDF's name, unless that's a chart or has the open chart's name. A new chart gets its file when it's first changed or printed, and if that fails it's a failed save, even with nothing changed.
 - Undo goes back to when the file was opened. If undo or redo takes away the thread in her needle, she gets the one that's now at its place in the list, or else the last.
+- The totals on the screen may cut a count of a million or more short.
 - A page has 50 by 60 squares of its own, or 30 by 40 in large print. It repeats the overlap from the pages to its left and above. A backstitch is counted on the page that has its middle.
 - On paper, each line of backstitch that's connected on that page has a tag with its symbol. The tag goes where the line's first stitch has the most room from other tags and half stitches' symbols, but it can cover one where several outlines crowd a square. Backstitch needn't always be readable without color, and gets no more sheets.
 - A line or a tag can hide the symbol under it. So where a full or half stitch touches the box around a backstitch, that page is followed by a copy with no backstitch, which counts no stitches.

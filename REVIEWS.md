@@ -1,4 +1,5 @@
 # Reviews
+The bugs below have been fixed, and so has the last question, about numbers. The owner settled the other questions as the program has them.
 
 ## 2027-01-07, at 61cb6de
 All of this was typed into the built program, on a terminal of 80 by 24.
