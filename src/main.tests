@@ -565,8 +565,8 @@ test "whatever has happened to its file, a chart that she changed is kept" (
         :undo if hers.chart() == opened => program.type_text("u")
         :stitch | :undo => {
           keys = if happening is :undo { "u" } else { "{right} " }
-          program.type_text(keys)
           _ = hers.press(keys)
+          press(program, keys, " {hers.chart().by_place.size} stitch")
           has_changed = true
         }
         :print => program.type_text("p")
