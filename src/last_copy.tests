@@ -115,6 +115,15 @@ test "Y is refused while one of the copy's threads is gone, whatever has taken i
   expect sitting.chart().setup.palette.floss(black).code == "DMC 310"
 }
 
+test "Y is refused for a thread that only the copy's backstitch used" {
+  var sitting = new_chart()
+  _ = sitting.press(" a310\rb {right} Vy{escape}")
+  expect sitting.press("V{delete}-Y").contains("one of its threads has been removed")
+  expect sitting.press("uY").contains("Copy, 1 by 1")
+  _ = sitting.press(" ")
+  expect sitting.has_just([full(0, 0, red), back((0, 0), (1, 0), black)])
+}
+
 test "a copy that an undo has dropped comes back, as she left it, after a redo" {
   var sitting = new_chart()
   expect sitting.press("a310\r v{right}youu").contains("dropped")

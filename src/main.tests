@@ -532,6 +532,37 @@ test "q waits for a file that was moved away, unless she has changed nothing" wi
   })
 }
 
+test "a change that she has undone still counts, and p finds that its file has gone"
+    with scenarios {
+  scenarios.run(main, autostart: false, () => {
+    program = start("c.stitch", " 0 stitches")
+    program.type_text(" u")
+    _ = tasks.sleep(3s)
+    remove_file("c.stitch")
+    _ = tasks.sleep(3s)
+    expect not screen(program).contains("Not saved")
+
+    press(program, "p", "Printed 4 pages")
+    expect screen(program).contains("Not saved")
+    expect main_host().edit_disk(disk => disk.files.keys()) == ["c.stitch.pdf"]
+    expect quit(program, "Q") == 1
+    expect quit(start("rescued-1.stitch", " 0 stitches"), "q") == 0
+  })
+}
+
+test "an untouched chart that p can't give a file is a failed save, and is tried again"
+    with scenarios {
+  scenarios.run(main, autostart: false, () => {
+    program = start("c.stitch", " 0 stitches")
+    main_host().edit_disk(disk => disk.free_bytes = 0)
+    press(program, "p", "Not saved")
+    expect quit(program, "q") is none
+    main_host().edit_disk(disk => disk.free_bytes = 1 << 30)
+    press(program, "", "? help")
+    expect read_file_bytes("c.stitch") is not none and quit(program, "q") == 0
+  })
+}
+
 test "q needs no room on the disk for a chart that's in its file" with scenarios {
   scenarios.run(main, autostart: false, () => {
     program = start("c.stitch", " 0 stitches")

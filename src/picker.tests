@@ -1,6 +1,6 @@
 import ./catalog
 import ./samples { blue, chart_of, full, red }
-import ./typing { Sitting, clear, down, escape, new_chart, right, up }
+import ./typing { Sitting, clear, down, escape, new_chart, page_down, page_up, right, up }
 
 fn codes(sitting: Sitting) -> List<Text> {
   sitting.chart().setup.palette.threads.map(thread => thread.floss.code)
@@ -95,6 +95,22 @@ test "the list shows partial matches, which the arrows can pick even if there's 
   expect sitting.selection().contains(code)
   _ = sitting.press("\r")
   expect codes(sitting) == ["DMC 321", code]
+}
+
+test "a number with other words is a search by name" {
+  var sitting = new_chart()
+  _ = sitting.press("a799 gray\r")
+  expect codes(sitting) == ["DMC 321", "DMC 3799"]
+
+  screen = sitting.press("a799 blue\r")
+  expect screen.contains("Add a thread") and not screen.contains("The catalog has no")
+  expect codes(sitting) == ["DMC 321", "DMC 3799"]
+}
+
+test "Page Down and Page Up pick from the list too" {
+  var sitting = new_chart()
+  _ = sitting.press("a334{page_down}\ra31{page_up}\r")
+  expect codes(sitting) == ["DMC 321", "DMC 3348", "DMC 310"]
 }
 
 // Each number that's all or part of a code in the catalog.

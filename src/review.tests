@@ -1,5 +1,7 @@
 import ./samples { back, blue, chart_of, full, half, pink, red }
-import ./typing { Sitting, clear, delete, down, escape, left, new_chart, right, up }
+import ./typing {
+  Sitting, backspace, clear, delete, down, escape, far_right, left, new_chart, right, up,
+}
 
 // A pink speck between red and blue, and a pink half stitch far from everything.
 fn speckled() -> Sitting {
@@ -48,6 +50,24 @@ test "a stitch with no neighbor can be kept or erased" {
   expect sitting.chart() == speckled().chart()
   expect sitting.press("{delete}\r").contains("No lone stitches")
   expect sitting.chart().stitches().size == 5
+}
+
+test "the keys go around the lone stitches, Backspace erases one, and q goes back to drawing" {
+  var sitting = new_chart()
+  _ = sitting.press(" {far_right} {far_right} ")
+  for (key, number, column) in [
+    ("l", "1 of 3", 1),
+    (left, "3 of 3", 21),
+    (" ", "1 of 3", 1),
+    ("l", "2 of 3", 11),
+    (backspace, "2 of 2", 21),
+  ] {
+    screen = sitting.press(key)
+    expect screen.contains("Lone stitch {number}") and screen.contains("Column {column}, row 1")
+  }
+
+  expect sitting.press("q").contains(" 2 stitches")
+  expect sitting.state.screen is :drawing and sitting.state.request is none
 }
 
 test "the carry distance that's set up is the one that's used" {

@@ -1,6 +1,6 @@
 import ./samples { chart_of, full, red }
 import ./setup { Fabric, Printing }
-import ./typing { Sitting, clear, down, escape }
+import ./typing { Setting, Sitting, clear, down, escape, new_chart, set }
 
 test "the form changes the setup, as one step that can be undone" {
   var sitting = Sitting(chart_of(4, 2, []))
@@ -16,6 +16,26 @@ test "a value that's out of range is refused, and nothing changes" {
   expect sitting.press("s!{down}{clear}{width}\r").contains("Width has to be 1 to 999 squares.")
   _ = sitting.press(escape)
   expect sitting.chart() == chart_of(4, 2, [])
+}
+
+test "each number is taken at the top of its range, and refused past it" {
+  (setting, most, range) = each(
+    (Setting.height, 999, "1 to 999 squares"),
+    (Setting.fabric_count, 99, "1 to 99 threads to the inch"),
+    (Setting.stitched_over, 4, "1 to 4 threads: 1 on Aida"),
+    (Setting.strands, 6, "1 to 6, for full and half"),
+    (Setting.back_strands, 6, "1 to 6, for backstitch"),
+    (Setting.carry, 20, "0 to 20 squares"),
+    (Setting.page_overlap, 5, "0 to 5 squares"),
+  )
+
+  var sitting = new_chart()
+  expect sitting.press(set(setting, "{most + 1}")).contains("{setting.label} has to be {range}.")
+  _ = sitting.press(escape)
+  expect sitting.press("u").contains("Nothing to undo.")
+
+  _ = sitting.press(set(setting, "{most}"))
+  expect sitting.press("s").words().list().join(" ").contains("{setting.label} {most} ")
 }
 
 test "the chart can't shrink past its stitches" {

@@ -13,9 +13,41 @@ pub const right = "\x1b[C"
 pub const left = "\x1b[D"
 pub const far_right = "\x1b[1;2C"
 pub const far_down = "\x1b[1;2B"
+pub const page_up = "\x1b[5~"
+pub const page_down = "\x1b[6~"
+pub const backspace = "\x7f"
 pub const delete = "\x1b[3~"
 pub const clear = "\x15"  // Ctrl-U
 pub const escape = "\x1b"
+
+// The fields of the form that s opens, from the top down.
+pub table Setting | label: Str {
+  title           | "Title"
+  width           | "Width"
+  height          | "Height"
+  fabric_count    | "Fabric count"
+  stitched_over   | "Stitched over"
+  fabric_color    | "Fabric color"
+  strands         | "Strands"
+  back_strands    | "Back strands"
+  carry           | "Carry"
+  paper           | "Paper"
+  print_size      | "Print size"
+  page_overlap    | "Page overlap"
+}
+
+// The keys that open the form, retype these settings and press Enter. List them from the top down.
+pub fn set_all(changes: [(Setting, Str)]) -> Text {
+  var keys = "s", row = 0
+  for (setting, text) in changes {
+    keys.add("{down.repeat(Int(setting) - row)}{clear}{text}")
+    row = Int(setting)
+  }
+
+  "{keys}\r"
+}
+
+pub fn set(setting: Setting, text: Str) -> Text { set_all([(setting, text)]) }
 
 pub data Sitting { state: App, session: ui.Session }
 

@@ -19,7 +19,7 @@ class Program:
         self.pid, self.terminal = pty.fork()
         if self.pid == 0:
             fcntl.ioctl(0, termios.TIOCSWINSZ, struct.pack("HHHH", 24, 80, 0, 0))
-            for ending in [signal.SIGINT, signal.SIGHUP]:
+            for ending in [signal.SIGINT, signal.SIGHUP, signal.SIGQUIT]:
                 signal.signal(ending, signal.SIG_DFL)  # A job in the background may ignore these.
             program = os.environ["PROGRAM"]
             command = ["bash", "--norc", "-i"] if in_shell else [program, name]
