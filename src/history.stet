@@ -21,6 +21,9 @@ pub type History {
 
 pub fn History.new(take start: Chart) -> History { History { chart: Frozen.of(start) } }
 
+// Whether the chart has never changed since it was opened. A change counts even once it's undone.
+pub fn History.is_untouched(self) -> Bool { @revision == 0 }
+
 pub fn History.apply(edit self, change: Change) {
   claim if succeeds { leads(old @chart.value, change, @chart.value) }
 

@@ -12,7 +12,9 @@ import unix { SignalKind }
 import extra/term_ui as ui
 import ./app { App, Message }
 import ./chart { Chart }
-import ./chart_file { ChartFile, NotAChart }
+import ./chart_file { ChartFile }
+import ./failure { Failure }
+import ./keeper { Keeper }
 import ./printout
 import ./view
 
@@ -46,83 +48,25 @@ claim never uses ui.quit except [State.serve]
 // chart and machine. These are the only two calls here that can set one.
 claim never uses Signals.catch except [terminal.full_screen, sockets.ignore_signals]
 claim before terminal.full_screen(grace, _) { grace == forever }
-claim before Signals.exit_with_signal(_) { finish returned _ or finish failed _ }
+claim before Signals.exit_with_signal(_) { Keeper.finish returned _ or Keeper.finish failed _ }
 
 const save_interval = 2s
 
-type Failure { message: LogLine }
+type State { app: App, keeper: Keeper }
 
-// Prints the message, and returns the exit code.
-fn Failure.report(self) -> u8 { io.report(1, "stitch: {@message}") }
-
-type State {
-  app: App,
-  file: ChartFile,
-  // The revision of the chart that needs no saving, if there is one, as far as is known.
-  saved_revision: Int? = 0,
-  // Why the chart went to another file as the program was ending, and which.
-  rescued: Failure? = none,
-}
-
-fn State.is_saved(self) -> Bool { @saved_revision == @app.editor.history.revision }
-
-spec fn has_written(path: Path, current: Chart) -> Bool {
-  any ChartFile.save(_, target, saved) returned _ { target == path and saved == current }
-}
-
-fn State.save(edit self, path: Path) {
-  // The chart counts as saved only once it has been.
-  claim succeeds == @is_saved()
-
-  // This spells out "had changes" without `is_saved`, which the code relies on too.
-  claim if succeeds and old @saved_revision != old @app.editor.history.revision {
-    has_written(path, @app.editor.chart())
-  }
-
-  // Once she has changed the chart, no earlier save will do, since anything may have had the file.
-  claim if succeeds and @app.editor.history.revision != 0 {
-    has_written(path, @app.editor.chart()) or any file_changes.snapshot(from, _) returned seen {
-      from == path and seen.bytes is some(held) and held == chart_file.encode(@app.editor.chart())
-    }
-  }
-
-  if @is_saved() {
-    if @app.editor.history.revision == 0 or chart_file.holds(path, @app.editor.chart()) { return }
-    @saved_revision = none
-  }
-
-  @file.save(path, @app.editor.chart())
-  @saved_revision = @app.editor.history.revision
-}
+fn State.is_saved(self) -> Bool { @keeper.is_saved(@app.editor.history) }
 
 // A failure stays on the screen until a save succeeds.
-fn State.save_or_warn(edit self, path: Path) {
-  claim @is_saved() == (last State.save returned _)
+fn State.save_or_warn(edit self, needs_file: Bool = false) {
+  claim @is_saved() == (last Keeper.save returned _)
 
   @app.warning.clear()
-  @save(path) catch e {
+  @keeper.save(@app.editor.history, needs_file) catch e {
     @app.warning = if e.reason is :changed {
       "Not saved: something else changed the file. Q quits and keeps a copy."
     } else {
       "Not saved (Q keeps a copy): {e.unquoted()}"
     }
-  }
-}
-
-// Fails if the chart can be neither saved nor copied.
-fn State.save_or_rescue(edit self, path: Path) {
-  claim if succeeds {
-    last State.save returned _ or last chart_file.rescue returned _
-  }
-
-  claim before chart_file.rescue(kept) { kept == old @app.editor.chart() }
-
-  @save(path) catch e {
-    name = chart_file.rescue(@app.editor.chart()) catch also {
-      fail Failure { message: "the latest changes are lost: {e}, and {also}" }
-    }
-
-    @rescued = Failure { message: "can't save the chart, so it's in {name}: {e}" }
   }
 }
 
@@ -149,29 +93,28 @@ fn print(current: Chart, path: Path, pdf_path: Path) -> Message {
 }
 
 // Does the work that needs files, which the view leaves to this module.
-fn State.serve(edit self, path: Path, pdf_path: Path) {
+fn State.serve(edit self, pdf_path: Path) {
   // No key that's handled here quits before her chart is in its file, or in a copy.
   claim before ui.quit() {
-    last State.save returned _ or last chart_file.rescue returned _
+    last Keeper.save returned _ or last chart_file.rescue returned _
   }
 
   // Saving the largest chart takes longer than an arrow may, so under a piece it's done as part of
   // the key that called for it. A save that has failed waits for the timer.
   is_urgent = @app.editor.selection is some(:piece(_)) and @app.warning.is_empty()
-  if not @is_saved() and (is_urgent or ui.every("save", save_interval)) { @save_or_warn(path) }
+  if not @is_saved() and (is_urgent or ui.every("save", save_interval)) { @save_or_warn() }
   match @app.request.take() else return {
     :print => {
       // Even an untouched chart is saved first, so that its file can be recognized under any name.
-      if not @file.exists() { @saved_revision = none }
-      @save_or_warn(path)
-      @app.message = print(@app.editor.chart(), path, pdf_path)
+      @save_or_warn(needs_file: true)
+      @app.message = print(@app.editor.chart(), @keeper.path, pdf_path)
     }
     :quit => {
-      @save_or_warn(path)
+      @save_or_warn()
       if @is_saved() { ui.quit() }
     }
     :quit_with_copy => {
-      @save_or_rescue(path) catch _ {
+      @keeper.save_or_rescue(@app.editor.history) catch _ {
         @app.message = Message {
           text: "No copy could be kept in this folder. Ctrl-C quits, and loses the changes.",
         }
@@ -184,28 +127,6 @@ fn State.serve(edit self, path: Path, pdf_path: Path) {
   }
 }
 
-fn load(path: Path) -> State {
-  (file, opened) = chart_file.open(path) catch e {
-    fail Failure {
-      message: match e {
-        io.Error(reason) => "can't read the chart: {reason}"
-        NotAChart(_) => "that file isn't a chart, or is damaged, so it was left alone"
-      },
-    }
-  }
-
-  State { app: App(opened), file }
-}
-
-// Saves what's left, however the program ended.
-fn finish(edit state: State, path: Path) {
-  claim if succeeds { last State.save returned _ }
-  claim old state.rescued is not none or State.save_or_rescue called
-
-  if state.rescued is none { state.save_or_rescue(path) }
-  if state.rescued is some(failure) { fail failure }
-}
-
 // Runs `f`, and cancels it at SIGINT, which goes in `received`. That gets no further, since
 // `full_screen` would end the program at a second one, even with her chart unsaved. It has to see
 // the other signals, or they couldn't end a program that's suspended.
@@ -215,9 +136,9 @@ fn until_interrupt(edit received: SignalKind?, f: fn() -> ui.Ending) -> ui.Endin
   }))
 }
 
-fn run(edit state: State, edit received: SignalKind?, path: Path, pdf_path: Path) -> ui.Ending {
+fn run(edit state: State, edit received: SignalKind?, pdf_path: Path) -> ui.Ending {
   // However the screen closes, her chart is seen to.
-  claim finish returned _ or (fails and finish failed _)
+  claim Keeper.finish returned _ or (fails and Keeper.finish failed _)
 
   screen_options = ui.Options { uses_mouse: false, uses_alt: false }
   (ending, signal) = terminal.full_screen(forever, screen => with ScreenIo = screen.io() {
@@ -227,17 +148,17 @@ fn run(edit state: State, edit received: SignalKind?, path: Path, pdf_path: Path
         screen_options,
         (edit draft, edit provider) => with ui.View = edit provider {
           view.show(edit draft.app)
-          draft.serve(path, pdf_path)
+          draft.serve(pdf_path)
         },
       )
     })
   }) catch e {
-    finish(edit state, path)
+    state.keeper.finish(state.app.editor.history)
     fail Failure { message: "can't use the terminal: {e}" }
   }
 
   received = signal else received
-  finish(edit state, path)
+  state.keeper.finish(state.app.editor.history)
   ending
 }
 
@@ -245,15 +166,13 @@ fn main() -> u8 {
   options = cli.read<Options>("stitch") catch e { return cli.report(e) }
   name = options.file.text().split('/').last() else panic("a split has at least one part")
   pdf_path: Path = if options.pdf is some(out) { out.path() } else { "./{name}.pdf" }
-  path = options.file.path()
-  var state = load(path) catch failure { return failure.report() }
+  (kept, opened) = keeper.open(options.file.path()) catch failure { return failure.report() }
+  var state = State { app: App(opened), keeper: kept }
   var received: SignalKind? = none
 
   // From here on a signal can close the screen, but can't cut short what comes after that.
   exit_code = sockets.ignore_signals([:int, :term, :hup, :quit], () => {
-    ending = run(edit state, edit received, path, pdf_path) catch failure {
-      return failure.report()
-    }
+    ending = run(edit state, edit received, pdf_path) catch failure { return failure.report() }
 
     match ending {
       :quit => 0
