@@ -39,7 +39,7 @@ test "keys that aren't a box's do nothing, and the help and the zoom leave it" {
   expect sitting.press("?").contains("undo, redo") and sitting.press(escape) == screen
   expect sitting.press("z") != screen and sitting.press("z") == screen
   expect sitting.state.request is none and sitting.has_just(motif())
-  expect sitting.press(escape).contains("Full stitch") and sitting.selection().contains("310")
+  expect sitting.press(escape).contains("Full stitch") and sitting.highlighted().contains("310")
 }
 
 test "V boxes every stitch, with the cursor at the bottom right, or says that there are none" {

@@ -25,8 +25,8 @@ pub type Editor {
   // A corner or a square, as `is_on_corners` says.
   pub readonly cursor: Point = Point { x: 0, y: 0 },
   pub readonly tool: Tool = :full,
-  // The position in the palette of the thread in the needle.
-  pub readonly selected: Size = 0,
+  // The thread that she's stitching with. It's none only if the palette is empty.
+  pub readonly needle: Symbol?,
   // While the pen is down, moving draws.
   pub readonly is_pen_down: Bool = false,
   // Where the line of backstitch that's being drawn begins.
@@ -39,18 +39,21 @@ pub type Editor {
 }
   // Moving a box or a piece never draws.
   claim @selection is none or not @is_pen_down
-  // While a copy floats, it's the last copy. So that's as she left it, however she leaves it.
+  // A floating copy is the last copy, so the last copy has every mirror and turn that she gave it.
   claim if @selection is some(:piece(piece)) and piece.purpose is :copying {
     @last_copy is some(kept) and identical(kept.piece, piece)
   }
-  // Putting it down never takes its originals away.
+  // Putting the last copy down never takes its originals away.
   claim if @last_copy is some(kept) { kept.piece.purpose is :copying }
-  // Nothing that she does with no box or piece changes it, on any screen.
+  // Nothing that she does with no box or piece changes the last copy, on any screen.
   claim every method {
     if old @selection is none { identical(@last_copy, old @last_copy) }
   }
 
-pub fn Editor.new(take start: Chart) -> Editor { Editor { history: History(start) } }
+pub fn Editor.new(take start: Chart) -> Editor {
+  needle = start.setup.palette.threads.first()?.symbol
+  Editor { history: History(start), needle }
+}
 
 pub fn Editor.chart(self) -> read Chart { @history.chart.value }
 
@@ -58,25 +61,30 @@ pub fn Editor.setup(self) -> read Setup { @history.chart.setup }
 
 pub fn Editor.is_on_corners(self) -> Bool { @tool is :back and @selection is none }
 
-// It's none only if the palette is empty.
-pub fn Editor.thread(self) -> read Thread? { @setup().palette.threads.get(@selected) }
-
-// Selects the thread at this position in the palette, counting around its ends.
-pub fn Editor.select(edit self, position: Int) {
-  count = @setup().palette.threads.size
-  if count > 0 { @selected = position.floor_mod(count) }
+// The thread in the needle.
+pub fn Editor.thread(self) -> read Thread? {
+  @setup().palette.threads.first_where(thread => thread.symbol == @needle)
 }
 
-// Selects the thread of the stitch under the cursor.
-pub fn Editor.pick_up_thread(edit self) {
+// Where that thread is in the palette's list, or 0 if the list is empty.
+pub fn Editor.needle_position(self) -> Size {
+  if @needle is some(symbol) { @setup().palette.position(symbol) } else { 0 }
+}
+
+// Puts the thread at this position of the list in the needle, counting around the list's ends.
+pub fn Editor.choose_thread(edit self, position: Int) {
+  threads = @setup().palette.threads
+  if not threads.is_empty() { @needle = threads[position.floor_mod(threads.size)].symbol }
+}
+
+pub fn Editor.choose_thread_at_cursor(edit self) {
   stitch = @chart().at(@places_at_cursor().first() else return) else return
-  @selected = @setup().palette.position(stitch.thread)
+  @needle = stitch.thread
 }
 
 pub fn Editor.choose_tool(edit self, tool: Tool) {
   @tool = tool
-  @lift()
-  @settle()
+  @jump_to(@cursor)
 }
 
 // Lifts the pen, and ends a line of backstitch.
@@ -155,9 +163,9 @@ pub fn Editor.change_stitches(edit self, edits: [Edit]) {
 }
 
 pub fn Editor.set_up(edit self, changed: Setup) {
+  position = @needle_position()
   if changed != @setup() { @history.apply(:set_up(changed)) }
-  @lift()
-  @settle()
+  @settle(position)
 }
 
 // Adds a thread, and puts it in the needle.
@@ -165,20 +173,20 @@ pub fn Editor.add_thread(edit self, floss: Floss) {
   var changed = copy @setup()
   symbol = changed.palette.add(floss)
   @set_up(changed) catch _ { panic("a new thread disturbs no stitch") }
-  @selected = changed.palette.position(symbol)
+  @needle = symbol
 }
 
-// Changes the selected thread's floss, in all of its stitches.
+// Changes the floss of the thread in the needle, in all of its stitches.
 pub fn Editor.replace_thread(edit self, floss: Floss) {
   var changed = copy @setup()
-  changed.palette.replace(@thread()?.symbol else return, floss)
+  changed.palette.replace(@needle else return, floss)
   @set_up(changed) catch _ { panic("a new floss disturbs no stitch") }
 }
 
-// Removes the selected thread, unless it has stitches.
+// Removes the thread in the needle, unless it has stitches.
 pub fn Editor.remove_thread(edit self) {
   var changed = copy @setup()
-  changed.palette.remove(@thread()?.symbol else return)
+  changed.palette.remove(@needle else return)
   @set_up(changed)
 }
 
@@ -193,35 +201,30 @@ spec fn keeps_thread(before: Editor, after: Editor) -> Bool {
 pub fn Editor.undo(edit self) -> Bool {
   claim keeps_thread(old self, self)
 
-  held = @thread()?.symbol
+  position = @needle_position()
   is_undone = @history.undo()
-  @settle_after_step(held)
+  @settle(position)
+  @settle_piece()
   is_undone
 }
 
 pub fn Editor.redo(edit self) -> Bool {
   claim keeps_thread(old self, self)
 
-  held = @thread()?.symbol
+  position = @needle_position()
   is_redone = @history.redo()
-  @settle_after_step(held)
+  @settle(position)
+  @settle_piece()
   is_redone
 }
 
-// An undo or a redo can shift the palette, so the thread that was in the needle is found again.
-fn Editor.settle_after_step(edit self, held: Symbol?) {
-  @lift()
-  @settle()
-  @settle_piece()
-  if held is some(symbol) and @setup().palette.has(symbol) {
-    @selected = @setup().palette.position(symbol)
-  }
-}
-
-// Brings the cursor and the needle back within a chart or a palette that has shrunk.
-fn Editor.settle(edit self) {
-  @cursor = @nearest_on_chart(@cursor.x, @cursor.y)
-  @selected = min(@selected, max(@setup().palette.threads.size - 1, 0))
+// Brings the cursor and the needle back within a chart or a palette that may have shrunk. If her
+// thread has gone, she gets the one that's now at its position in the list, or else the last.
+fn Editor.settle(edit self, former_position: Size) {
+  @jump_to(@cursor)
+  if @thread() is not none { return }
+  threads = @setup().palette.threads
+  @needle = (threads.get(former_position) else threads.last())?.symbol
 }
 
 fn Editor.nearest_on_chart(self, x: Int, y: Int) -> Point {
@@ -238,7 +241,7 @@ fn Editor.places_at_cursor(self) -> List<Place> {
 }
 
 fn Editor.draw(edit self, squares: [Point]) {
-  symbol = @thread()?.symbol else return
+  symbol = @needle else return
   @change_stitches(squares.filter_map(square => square_edit(@tool, square, symbol)))
 }
 
@@ -255,7 +258,7 @@ fn square_edit(tool: Tool, square: Point, thread: Symbol) -> Edit? {
 }
 
 fn Editor.draw_line(edit self, from: Point) {
-  thread = @thread()?.symbol else return
+  thread = @needle else return
   line = segments_between(from, @cursor)
   @change_stitches(line.map(segment => Edit.put(Stitch { shape: :back(segment), thread })))
 }

@@ -7,14 +7,14 @@ test "each tool leaves its stitch at the cursor" {
   editor.press()
   editor.move(1, 0)
   editor.choose_tool(:rising)
-  editor.select(-1)
+  editor.choose_thread(-1)
   editor.press()
   expect editor.chart().stitches() == [full(0, 0, red), half(1, 0, blue)]
 
   editor.move(-1, 0)
-  editor.pick_up_thread()
+  editor.choose_thread_at_cursor()
   editor.erase()
-  expect editor.chart().stitches() == [half(1, 0, blue)] and editor.selected == 0
+  expect editor.chart().stitches() == [half(1, 0, blue)] and editor.needle == red
 }
 
 test "the pen draws every square that it passes, as far as the edge" {
@@ -66,7 +66,7 @@ type Step =
   | move(Nudge)
   | descend(Nudge)
   | tool(Tool)
-  | select(Nudge)
+  | thread(Nudge)
   | press
   | pen
   | erase
@@ -80,7 +80,7 @@ fn Editor.take_step(edit self, step: Step) {
     :move(across) => @move(across, 0)
     :descend(down) => @move(0, down)
     :tool(tool) => @choose_tool(tool)
-    :select(position) => @select(position)
+    :thread(position) => @choose_thread(position)
     :press => @press()
     :pen => @toggle_pen()
     :erase => @erase()

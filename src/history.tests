@@ -90,13 +90,25 @@ test "undoing or redoing another thread's removal leaves hers in the needle" {
     == [code]
 }
 
+test "if u or r takes her thread away, she gets the one at its place in the list, or the last" {
+  (keys, name) = each(
+    ("2-u2r", "BLUE Blue"),
+    ("a310\ru", "BLUE Blue"),
+    ("---u", "BLUE Blue"),
+    ("-u1r", "PINK Pink"),
+  )
+  var sitting = Sitting(chart_of(4, 2, []))
+  _ = sitting.press(keys)
+  expect sitting.highlighted() == name
+}
+
 test "under a copy, an undo doesn't swap her thread for one that had the same symbol" {
   var sitting = Sitting(chart_of(4, 2, [full(0, 0, red)]))
   _ = sitting.press("3-a310\rvyu")
-  expect sitting.selection() == "PINK Pink"
+  expect sitting.highlighted() == "PINK Pink"
   for keys in ["u", escape] {
     _ = sitting.press(keys)
-    expect sitting.selection() == "PINK Pink"
+    expect sitting.highlighted() == "PINK Pink"
   }
 }
 

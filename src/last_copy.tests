@@ -75,14 +75,14 @@ test "from a corner, Y takes the square that v would, and gives back her tool an
   expect sitting.press(" ").contains("off the chart") and sitting.has_just(motif())
   _ = sitting.press("{left}{left} ")
   expect sitting.has_just(motif() + motif(37, 2))
-  expect sitting.press(escape).contains("Backstitch") and sitting.selection().contains("321")
+  expect sitting.press(escape).contains("Backstitch") and sitting.highlighted().contains("321")
   expect sitting.state.editor.anchor is none
 }
 
 test "Y lifts the pen, and u under the copy leaves her the thread that she had at Y" {
   var sitting = with_last_copy()
   _ = sitting.press("1dY{far_right}u{escape}")
-  expect not sitting.press(right).contains("pen down") and sitting.selection().contains("321")
+  expect not sitting.press(right).contains("pen down") and sitting.highlighted().contains("321")
   expect sitting.has_just(motif()[..3])
 }
 

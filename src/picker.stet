@@ -1,4 +1,4 @@
-// The dialog that chooses a floss, for a new thread or in place of the selected one.
+// The dialog that chooses a floss, for a new thread or in place of the one in the needle.
 import extra/term_ui as ui
 import extra/tui { Run, Style }
 import ./board

@@ -37,11 +37,11 @@ test "the needle has the thread that's shown, when the symbols are out of order"
   // Red is removed, and its symbol goes to black, which comes last.
   var sitting = Sitting(chart_of(4, 2, [full(1, 0, blue)]))
   expect sitting.press("-a310\r ").contains("3  ●  DMC 310 Black")
-  expect sitting.selection() == "DMC 310 Black"
+  expect sitting.highlighted() == "DMC 310 Black"
   _ = sitting.press("{right}i{right} ")
-  expect sitting.selection() == "BLUE Blue"
+  expect sitting.highlighted() == "BLUE Blue"
   _ = sitting.press("[{right} ")
-  expect sitting.selection() == "PINK Pink"
+  expect sitting.highlighted() == "PINK Pink"
   expect sitting.chart()
       .stitches()
       .sorted_by(each => each.place().start().x)
@@ -92,7 +92,7 @@ test "the list shows partial matches, which the arrows can pick even if there's 
   var sitting = new_chart()
   expect sitting.press("a{typed}").contains(code)
   _ = sitting.press(keys)
-  expect sitting.selection().contains(code)
+  expect sitting.highlighted().contains(code)
   _ = sitting.press("\r")
   expect codes(sitting) == ["DMC 321", code]
 }
@@ -186,7 +186,7 @@ test "an arrow picks from the list only until she changes the number" (presses: 
   }
 
   _ = sitting.press(presses.map(press => press.keys).join(""))
-  highlighted = sitting.selection()
+  highlighted = sitting.highlighted()
   _ = sitting.press("\r")
   got = codes(sitting).filter(code => code != "RED")
   if not (is_picked or number.is_empty()) { expect got == exact_code(number) }

@@ -63,7 +63,7 @@ test "keys that aren't a piece's do nothing, and Esc gives back her tool and thr
   expect sitting.press(delete) == screen
   expect sitting.press("?").contains("undo, redo") and sitting.press(escape) == screen
   expect sitting.press("z") != screen and sitting.press("z") == screen
-  expect sitting.press(escape).contains("Half stitch /") and sitting.selection().contains("310")
+  expect sitting.press(escape).contains("Half stitch /") and sitting.highlighted().contains("310")
   expect sitting.state.request is none and sitting.has_just(motif())
 }
 
@@ -152,7 +152,7 @@ test "a copy lands after its originals, or a change of their color, have been un
   var sitting = new_chart()
   expect sitting.press(" c335\rvyuuu").contains("Nothing to undo.")
   _ = sitting.press("{right} ")
-  expect sitting.has_just([full(1, 0, red)]) and sitting.selection().contains("321")
+  expect sitting.has_just([full(1, 0, red)]) and sitting.highlighted().contains("321")
 }
 
 test "u and r do nothing during a move" {
@@ -172,7 +172,7 @@ test "she gets her thread back, though undo and redo have changed the palette un
   (before, meanwhile, thread) = each(("2-", "u", "Blue"), ("a310\r", "ur", "Black"))
   var sitting = Sitting(chart_of(4, 2, [full(0, 0, red)]))
   _ = sitting.press(before)
-  expect sitting.selection().contains(thread)
+  expect sitting.highlighted().contains(thread)
   _ = sitting.press("vy{meanwhile}{escape}")
-  expect sitting.selection().contains(thread)
+  expect sitting.highlighted().contains(thread)
 }

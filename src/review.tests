@@ -39,7 +39,7 @@ test "the color that's highlighted is the one that Enter takes" {
   var sitting = Sitting(chart_of(3, 3, [full(1, 1, red), full(0, 1, blue), full(2, 1, pink)]))
   screen = sitting.press("a699\r{down}{down} l{right}{keys}")
   expect screen.contains("Column 2, row 2") and screen.contains("RED Red")
-  expect sitting.selection() == name
+  expect sitting.highlighted() == name
   _ = sitting.press("\r")
   expect sitting.chart().at(full(1, 1, red).place()) == full(1, 1, thread)
 }

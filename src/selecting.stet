@@ -103,7 +103,7 @@ pub fn Editor.bring_back(edit self) {
       and @anchor is none
   }
 
-  claim identical(@history, old @history) and @tool == old @tool and @selected == old @selected
+  claim identical(@history, old @history) and @tool == old @tool and @needle == old @needle
 
   kept = @last_copy else fail NoCopy.nothing_copied
   if kept.added_at.any(((thread, step)) => @history.added_at(thread) != step) {
@@ -168,7 +168,7 @@ pub fn Editor.drop_selection(edit self) {
   if @selection is some(:piece(_))
       and @waiting_thread is some((symbol, step))
       and @history.added_at(symbol) == step {
-    @selected = @setup().palette.position(symbol)
+    @needle = symbol
   }
 
   @selection = none

@@ -23,7 +23,7 @@ pub fn while_drawing(current: Editor) {
   ui.separator()
   if current.thread() is none { ui.label("Press a to add a thread.") }
   listed = setup.palette.threads.map(thread => thread.symbol)
-  thread_list(setup.palette, listed, current.selected, is_numbered: true)
+  thread_list(setup.palette, listed, current.needle_position(), is_numbered: true)
 }
 
 // Names what the keys are working with.

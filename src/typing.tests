@@ -75,8 +75,8 @@ pub fn Sitting.has_just(self, all: [Stitch]) -> Bool {
   @chart().by_place == Map.of(all, stitch => (stitch.place(), stitch))
 }
 
-// The text on the screen that's in reverse video, as the thread that's selected is.
-pub fn Sitting.selection(edit self) -> Text {
+// The text on the screen that's in reverse video, as the thread in the needle is.
+pub fn Sitting.highlighted(edit self) -> Text {
   @frame()
     .runs()
     .flat_map(row => row.filter(run => run.style.reverse))

@@ -136,13 +136,15 @@ fn handle_drawing_key(edit state: App, key: Key) -> Bool {
     :char('Y') => state.editor.bring_back() catch refusal {
       state.message = Message { text: refusal.message }
     }
-    :char('[') => state.editor.select(state.editor.selected - 1)
-    :char(']') => state.editor.select(state.editor.selected + 1)
+    :char('[') => state.editor.choose_thread(state.editor.needle_position() - 1)
+    :char(']') => state.editor.choose_thread(state.editor.needle_position() + 1)
     :char(digit) if digit is '1'..='9' => {
       position = Int(digit) - Int('1')
-      if position < state.editor.setup().palette.threads.size { state.editor.select(position) }
+      if position < state.editor.setup().palette.threads.size {
+        state.editor.choose_thread(position)
+      }
     }
-    :char('i') => state.editor.pick_up_thread()
+    :char('i') => state.editor.choose_thread_at_cursor()
     :char('a') => state.screen = :picking(Picker { purpose: :add })
     :char('c') => if state.editor.thread() is not none {
       state.screen = :picking(Picker { purpose: :replace })
