@@ -176,7 +176,7 @@ fn draw_outline(
   var drawing = Drawing.new<Symbol?>(columns + 1, rows + 1)
   for place, stitch in shown.by_place {
     :back(line) = stitch.shape else continue
-    if editor.selection is some(:piece(piece)) and piece.takes_away(place) { continue }
+    if editor.piece() is some(piece) and piece.takes_away(place) { continue }
     drawing.line(
       viewport.offset(line.from.x, line.from.y),
       viewport.offset(line.to.x, line.to.y),
@@ -184,7 +184,7 @@ fn draw_outline(
     )
   }
 
-  if editor.selection is some(:piece(piece)) {
+  if editor.piece() is some(piece) {
     piece.each_backstitch(editor.cursor, (from, to, thread) => {
       drawing.line(viewport.offset(from.0, from.1), viewport.offset(to.0, to.1), thread)
     })

@@ -4,7 +4,7 @@ part selecting
 
 import ./areas { Area }
 import ./chart { Chart, Edit, names }
-import ./history { History }
+import ./history { History, ThreadId }
 import ./motions { Turn }
 import ./palette { Floss, Thread }
 import ./pieces { Piece, Purpose }
@@ -33,14 +33,12 @@ pub type Editor {
   pub readonly anchor: Point? = none,
   // While there is one, the tool is set aside.
   pub readonly selection: Selection? = none,
-  // The thread that was in the needle when the piece began to float, and the step that added it.
-  waiting_thread: (Symbol, Int?)? = none,
   pub readonly last_copy: LastCopy? = none,
 }
   // Moving a box or a piece never draws.
   claim @selection is none or not @is_pen_down
   // A floating copy is the last copy, so the last copy has every mirror and turn that she gave it.
-  claim if @selection is some(:piece(piece)) and piece.purpose is :copying {
+  claim if @selection is some(:piece(piece, _)) and piece.purpose is :copying {
     @last_copy is some(kept) and identical(kept.piece, piece)
   }
   // Putting the last copy down never takes its originals away.

@@ -6,6 +6,10 @@ import ./symbols { Symbol }
 // first made.
 data Step { number: Int, change: Frozen<Change> }
 
+// A removed thread's symbol goes to the next one that's added. So anything that has to know a
+// thread after the palette may have changed keeps this, with the number of the step that added it.
+pub data ThreadId { symbol: Symbol, added_at: Int }
+
 // The screen's library copies this for every key, so the large parts are Frozen.
 pub type History {
   pub readonly chart: Frozen<Chart>,
@@ -48,9 +52,8 @@ pub fn History.redo(edit self) -> Bool {
   true
 }
 
-// A removed thread's symbol goes to the next one that's added. To tell them apart, this returns the
-// number of the step that added the thread that has the symbol now, or 0 if the chart was opened
-// with it. It's none if no thread has the symbol.
+// Returns the number of the step that added the thread that has the symbol now, or 0 if the chart
+// was opened with it. It's none if no thread has the symbol.
 pub fn History.added_at(self, symbol: Symbol) -> Int? {
   if not @chart.setup.palette.has(symbol) { return none }
   for step in reverse @past {
@@ -59,6 +62,14 @@ pub fn History.added_at(self, symbol: Symbol) -> Int? {
 
   0
 }
+
+// Some thread has to have the symbol now.
+pub fn History.thread_id(self, symbol: Symbol) -> ThreadId {
+  ThreadId { symbol, added_at: @added_at(symbol) else panic("no thread has that symbol") }
+}
+
+// Whether the chart has this very thread now.
+pub fn History.has_thread(self, id: ThreadId) -> Bool { @added_at(id.symbol) == id.added_at }
 
 fn History.make(edit self, change: Change) -> Frozen<Change> {
   opposite = @chart.edit_value((edit current) => current.apply(change))

@@ -2,29 +2,36 @@
 part of editor
 
 pub type Selection =
-  | box(Point)    // It reaches from this square to the cursor.
-  | piece(Piece)  // Its top left square is at the cursor.
+  // It reaches from this square to the cursor.
+  | box(Point)
+  // Its top left square is at the cursor. `thread_before` was in the needle as it began to float.
+  | piece(Piece, thread_before: ThreadId?)
 
-// The piece that she last picked up to copy, as she left it. It can outlast its threads, so it
-// keeps the step of the history that added each.
-pub data LastCopy { piece: Piece, added_at: List<(Symbol, Int?)> }
+// The piece that she last picked up to copy, as she left it. It can outlast its threads.
+pub data LastCopy { piece: Piece, threads: List<ThreadId> }
 
 pub table NoCopy | message: Str {
   nothing_copied | "Nothing has been copied yet."
   thread_removed | "The last copy can't come back, since one of its threads has been removed."
 }
 
+// The piece that's floating, if one is.
+pub fn Editor.piece(self) -> read Piece? {
+  some(:piece(piece, _)) = @selection else return none
+  piece
+}
+
 // The squares that the box or the piece covers.
 pub fn Editor.selected_area(self) -> Area? {
   match try @selection {
     :box(start) => areas.between(start, @cursor)
-    :piece(piece) => piece.area(@cursor)
+    :piece(piece, _) => piece.area(@cursor)
   }
 }
 
 // What she's shown at this place. While a piece floats, that's what Space would leave there.
 pub fn Editor.shown_at(self, place: Place) -> Stitch? {
-  some(:piece(piece)) = @selection else return @chart().at(place)
+  piece = @piece() else return @chart().at(place)
   piece.preview(@cursor, @chart(), place)
 }
 
@@ -75,8 +82,8 @@ pub fn Editor.pick_up(edit self, purpose: Purpose) -> Bool {
   area = areas.between(start, @cursor)
   piece = pieces.pick_up(@history.chart, area, purpose) else return false
   if purpose is :copying {
-    added_at = piece.threads.map(thread => (thread, @history.added_at(thread)))
-    @last_copy = LastCopy { piece, added_at }
+    threads = piece.threads.map(symbol => @history.thread_id(symbol))
+    @last_copy = LastCopy { piece, threads }
   }
 
   @float(piece, Point { x: area.left, y: area.top })
@@ -88,11 +95,11 @@ pub fn Editor.bring_back(edit self) {
   claim if fails { identical(self, old self) }
   claim succeeds
     == (old @last_copy is some(kept)
-      and every noted in kept.added_at { @history.added_at(noted.0) == noted.1 })
+      and every thread in kept.threads { @history.added_at(thread.symbol) == thread.added_at })
 
   claim if succeeds {
     old @last_copy is some(kept)
-      and @selection is some(:piece(piece))
+      and @selection is some(:piece(piece, _))
       and identical(piece, kept.piece)
   }
 
@@ -106,10 +113,7 @@ pub fn Editor.bring_back(edit self) {
   claim identical(@history, old @history) and @tool == old @tool and @needle == old @needle
 
   kept = @last_copy else fail NoCopy.nothing_copied
-  if kept.added_at.any(((thread, step)) => @history.added_at(thread) != step) {
-    fail NoCopy.thread_removed
-  }
-
+  if not kept.threads.all(thread => @history.has_thread(thread)) { fail NoCopy.thread_removed }
   @float(kept.piece, @cursor)
 }
 
@@ -120,21 +124,20 @@ fn Editor.float(edit self, piece: Piece, at: Point) {
   }
 
   @lift()
-  @selection = :piece(piece)
-  @waiting_thread = @thread().map(held => (held.symbol, @history.added_at(held.symbol)))
+  @selection = :piece(piece, @needle.map(symbol => @history.thread_id(symbol)))
   @jump_to(at)
 }
 
 pub fn Editor.turn_piece(edit self, turn: Turn) {
-  some(:piece(piece)) = @selection else return
+  some(:piece(piece, thread_before)) = @selection else return
   turned = piece.turned(turn)
   if turned.purpose is :copying and edit @last_copy is some(kept) { kept.piece = turned }
-  @selection = :piece(turned)
+  @selection = :piece(turned, thread_before)
 }
 
 // An odd square of margin goes to the right or below, and a side that's too long gets no margin.
 pub fn Editor.center_piece(edit self) {
-  some(:piece(piece)) = @selection else return
+  piece = @piece() else return
   area = piece.area(@cursor)
   @jump_to(Point {
     x: max(@setup().width - area.width(), 0) / 2,
@@ -152,11 +155,11 @@ pub fn Editor.put_down(edit self) -> Bool {
     identical(self, old self)
   }
 
-  claim if old @selection is some(:piece(piece)) {
+  claim if old @selection is some(:piece(piece, _)) {
     result == (piece.landing(old @cursor, old @chart()) is not none)
   }
 
-  some(:piece(piece)) = @selection else return false
+  piece = @piece() else return false
   edits = piece.landing(@cursor, @chart()) else return false
   if piece.purpose is :moving { @drop_selection() }
   @change_stitches(edits)
@@ -165,10 +168,8 @@ pub fn Editor.put_down(edit self) -> Bool {
 
 // If an undo took her thread away under the piece and a redo brought it back, she gets it back now.
 pub fn Editor.drop_selection(edit self) {
-  if @selection is some(:piece(_))
-      and @waiting_thread is some((symbol, step))
-      and @history.added_at(symbol) == step {
-    @needle = symbol
+  if @selection is some(:piece(_, some(before))) and @history.has_thread(before) {
+    @needle = before.symbol
   }
 
   @selection = none
@@ -177,6 +178,6 @@ pub fn Editor.drop_selection(edit self) {
 // An undo or a redo can take away one of a floating piece's threads. That thread's symbol could
 // then go to another, so the piece has to be dropped at once.
 fn Editor.settle_piece(edit self) {
-  some(:piece(piece)) = @selection else return
+  piece = @piece() else return
   if not piece.threads.all(thread => @setup().palette.has(thread)) { @selection = none }
 }

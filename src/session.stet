@@ -36,7 +36,7 @@ fn Session.save_when_due(edit self) {
 
   // Saving the largest chart takes longer than an arrow may, so under a piece it's done as part of
   // the key that called for it. A save that has failed waits for the timer.
-  is_urgent = @app.editor.selection is some(:piece(_)) and @app.warning.is_empty()
+  is_urgent = @app.editor.piece() is not none and @app.warning.is_empty()
   if is_urgent or ui.every("save", save_interval) { @save_or_warn() }
 }
 

@@ -29,7 +29,7 @@ pub fn while_drawing(current: Editor) {
 // Names what the keys are working with.
 fn activity(current: Editor) -> Text {
   if current.selected_area() is some(area) {
-    title = if current.selection is some(:piece(piece)) { piece.purpose.title } else { "Box" }
+    title = if current.piece() is some(piece) { piece.purpose.title } else { "Box" }
     return "{title}, {area.width()} by {area.height()}"
   }
 

@@ -64,7 +64,7 @@ spec fn may_change(selection: Selection?, key: Key) -> Bool {
   match selection {
     none => key is not :char('v') and key is not :char('V') and key is not :char('Y')
     some(:box(_)) => key is :delete | :backspace
-    some(:piece(piece)) =>
+    some(:piece(piece, _)) =>
       key is :char(' ') or (piece.purpose is :copying and key is :char('u') | :char('r'))
   }
 }
@@ -73,7 +73,8 @@ spec fn may_change_last_copy(selection: Selection?, key: Key) -> Bool {
   match selection {
     none => false
     some(:box(_)) => key is :char('y')
-    some(:piece(piece)) => piece.purpose is :copying and key is :char('h') | :char('v') | :char('o')
+    some(:piece(piece, _)) =>
+      piece.purpose is :copying and key is :char('h') | :char('v') | :char('o')
   }
 }
 
@@ -110,7 +111,7 @@ fn handle_key(edit state: App, event: Event) -> Bool {
     else => return match state.editor.selection {
       none => handle_drawing_key(edit state, key)
       some(:box(_)) => handle_box_key(edit state, key)
-      some(:piece(piece)) => handle_piece_key(edit state, key, piece.purpose)
+      some(:piece(piece, _)) => handle_piece_key(edit state, key, piece.purpose)
     }
   }
 
@@ -259,9 +260,10 @@ fn hint(state: App) -> Str {
   match state.editor.selection {
     none => "Space stitch  x / \\ b e tools  a thread  l lone  p print  ? help  q quit"
     some(:box(_)) => "Arrows stretch  y copy  m move  Delete erase  Esc drop  ? help"
-    some(:piece(piece)) if piece.purpose is :copying =>
+    some(:piece(piece, _)) if piece.purpose is :copying =>
       "Arrows move  h v mirror  o turn  = center  Space put down  u r undo  Esc drop"
-    some(:piece(_)) => "Arrows move  h v mirror  o turn  = center  Space put down  Esc drop  ? help"
+    some(:piece(_, _)) =>
+      "Arrows move  h v mirror  o turn  = center  Space put down  Esc drop  ? help"
   }
 }
 
