@@ -2,52 +2,27 @@
 import file_details
 import tasks
 import unicode
-import extra/tui
 import server/scenarios {
-  HostProcess, becomes_true, main_host, read_file, read_file_bytes, remove_file, start_command,
-  write_file,
+  HostProcess, main_host, read_file, read_file_bytes, remove_file, start_command, write_file,
 }
 import ./motif { box_motif, draw_motif }
 import ./paper { Leaf }
+import ./running {
+  GentleWayOut, WayOut, gentle_ways_out, leave, press, quit, saved_after, screen, start,
+  wait_for_save,
+}
 import ./typing { clear, escape, far_down, far_right, right }
 
-fn screen(program: HostProcess) -> Text {
-  var pane = tui.Pane.new(80, 24, 0)
-  _ = pane.push(program.terminal_output().bytes)
-  pane.frame(0).text()
-}
-
-// Types the keys, and waits for the screen to show the text.
-fn press(program: HostProcess, keys: Str, expected: Str) {
-  program.type_text(keys)
-  expect becomes_true(5s, () => screen(program).contains(expected))
-}
-
-fn start(arguments: Str, expected: Str) -> HostProcess {
-  program = start_command(arguments, has_terminal: true)
-  press(program, "", expected)
-  program
-}
-
-fn quit(program: HostProcess, key: Str) -> Int? {
-  program.type_text(key)
-  program.wait_for_exit(5s)
-}
-
 test "a chart is saved however the program is stopped, and opens again" with scenarios {
-  how = each("q", "\x03", "hangup", "terminate")
+  way = each(gentle_ways_out())
   scenarios.run(main, autostart: false, () => {
     first = start("a.stitch", " 0 stitches")
     press(first, "f", "2,400 stitches")
-    if how == "hangup" or how == "terminate" {
-      first.signal(if how == "hangup" { :hup } else { :term })
-      _ = first.wait_for_exit(5s)
-    } else {
-      expect quit(first, how) == if how == "q" { 0 } else { 130 }
-    }
+    leave(first, way)
+    expect first.wait_for_exit(5s) == way.exit_code
 
     // This leaves the alternate screen, and so puts the terminal back.
-    if how != "hangup" { expect first.terminal_output().contains("\x1b[?1049l") }
+    if way is not :hang_up { expect first.terminal_output().contains("\x1b[?1049l") }
     expect quit(start("a.stitch", "2,400 stitches"), "q") == 0
   })
 }
@@ -56,7 +31,7 @@ test "a kill loses only the last two seconds" with scenarios {
   scenarios.run(main, autostart: false, () => {
     first = start("a.stitch", " 0 stitches")
     press(first, "f", "2,400 stitches")
-    _ = tasks.sleep(2100ms)
+    wait_for_save()
     first.signal(:kill)
     expect quit(start("a.stitch", "2,400 stitches"), "q") == 0
   })
@@ -67,8 +42,8 @@ test "an undo, a redo or a new setup is saved too, after an earlier save" with s
     each(("u", " 1 stitch"), ("uu", " 0 stitches"), ("uur", " 1 stitch"), ("s!\r", "Sampler!"))
   scenarios.run(main, autostart: false, () => {
     first = start("a.stitch", " 0 stitches")
-    press(first, " \x1b[Cf", "2,400 stitches")
-    _ = tasks.sleep(2100ms)
+    press(first, " {right}f", "2,400 stitches")
+    wait_for_save()
     press(first, keys, expected)
     expect quit(first, "q") == 0
     expect quit(start("a.stitch", expected), "q") == 0
@@ -80,7 +55,7 @@ test "a power cut during a save leaves the old chart or the new" with scenarios 
     expect quit(start("a.stitch", " 0 stitches"), " q") == 0
     simulate(() => {
       second = start_command("a.stitch", has_terminal: true)
-      second.type_text("\x1b[Cfq")
+      second.type_text("{right}fq")
       _ = second.wait_for_exit(30s)
       second.signal(:kill)
     })
@@ -186,7 +161,7 @@ test "saving carries on after a save that failed once it had replaced the file" 
     press(program, " q", "Not saved")
     expect read_file_bytes("a.stitch") is not none
     main_host().edit_disk(disk => disk.syncs_before_failure = none)
-    expect quit(program, "\x1b[Cfq") == 0
+    expect quit(program, "{right}fq") == 0
     expect quit(start("a.stitch", "2,400 stitches"), "q") == 0
   })
 }
@@ -243,7 +218,7 @@ test "by whatever name the PDF leads to the chart, and new or not, it never take
     if is_reopened { expect quit(start("a.stitch", " 0 stitches"), " uq") == 0 }
     program = start("{chart_name} --pdf {pdf_name}", " 0 stitches")
     press(program, "{keys}p", "Not printed: the PDF would replace a chart")
-    expect quit(program, "\x1b[Cfq") == 0
+    expect quit(program, "{right}fq") == 0
     expect quit(start("a.stitch", "2,400 stitches"), "q") == 0
   })
 }
@@ -290,7 +265,7 @@ test "the print, its lost letters and a failed save are all on the screen togeth
   scenarios.run(main, autostart: false, () => {
     program = start_with_foreign_threads()
     press(program, "s{clear}Łąka\r", "Łąka")
-    _ = tasks.sleep(2100ms)
+    wait_for_save()
     expect read_file_bytes("a.stitch") is not none
     write_file("a.stitch", "somebody else's")
     press(program, " p", "Printed 4 pages")
@@ -394,7 +369,7 @@ test "a print warns of just the title and the threads that have gained a ? on pa
 }
 
 test "a box or a piece leaves the file alone, however the program ends" with scenarios {
-  how = each("q", "Q", "\x03", "terminate", "kill")
+  way = each(WayOut.all)
   (keys, title, first_row) = each(
     ("m{far_right}", "Move", "· · · · · · · · · ·▕● ●/·▕· "),
     ("y{far_right}", "Copy", "● ●/· · · · · · · ·▕● ●/·▕· "),
@@ -407,15 +382,10 @@ test "a box or a piece leaves the file alone, however the program ends" with sce
 
     program = start("a.stitch", " 4 stitches")
     press(program, "{box_motif}{keys}\r", "{title}, 3 by 2")
-    _ = tasks.sleep(3s)
+    wait_for_save()
     expect screen(program).lines()[1].trim().starts_with(first_row)
-    match how {
-      "terminate" => program.signal(:term)
-      "kill" => program.signal(:kill)
-      else => expect quit(program, how) == if how == "\x03" { 130 } else { 0 }
-    }
-
-    _ = program.wait_for_exit(5s)
+    leave(program, way)
+    expect program.wait_for_exit(5s) == way.exit_code
     expect read_file_bytes("a.stitch") == saved
     expect quit(start("a.stitch", " 4 stitches"), "q") == 0
   })
@@ -460,7 +430,7 @@ test "Y leaves the file alone, and the last copy isn't saved with the chart" wit
     press(program, escape, "Space stitch")
     saved = read_file_bytes("a.stitch")
     press(program, "{far_right}{far_down}Y", "Copy, 3 by 2")
-    _ = tasks.sleep(3s)
+    wait_for_save()
     expect quit(program, "q") == 0 and read_file_bytes("a.stitch") == saved
 
     reopened = start("a.stitch", " 4 stitches")
@@ -469,34 +439,13 @@ test "Y leaves the file alone, and the last copy isn't saved with the chart" wit
   })
 }
 
-type WayOut = q | capital_q | control_c | terminate | hang_up | interrupt
-
-fn leave(program: HostProcess, way: WayOut) {
-  match way {
-    :q => program.type_text("q")
-    :capital_q => program.type_text("Q")
-    :control_c => program.type_text("\x03")
-    :terminate => program.signal(:term)
-    :hang_up => program.signal(:hup)
-    :interrupt => program.signal(:int)
-  }
-}
-
-// Makes a chart with these keys, and returns its file's bytes.
-fn saved_after(keys: Str) -> List<u8> {
-  expect quit(start("other.stitch", " 0 stitches"), "{keys}q") == 0
-  saved = read_file_bytes("other.stitch") else panic("it wasn't saved")
-  remove_file("other.stitch")
-  saved
-}
-
 test "a chart whose file was replaced after its last save is rescued" with scenarios {
-  way = each(WayOut.all)
+  way = each(gentle_ways_out())
   scenarios.run(main, autostart: false, () => {
     other = saved_after(" ")
     program = start("c.stitch", " 0 stitches")
     press(program, "f", "2,400 stitches")
-    _ = tasks.sleep(3s)
+    wait_for_save()
     write_file("c.stitch", other)
     leave(program, way)
     if way is :q {
@@ -517,7 +466,7 @@ test "q waits for a file that was moved away, unless she has changed nothing" wi
   scenarios.run(main, autostart: false, () => {
     program = start("c.stitch", " 0 stitches")
     press(program, "f", "2,400 stitches")
-    _ = tasks.sleep(3s)
+    wait_for_save()
     saved = read_file_bytes("c.stitch") else panic("it wasn't saved")
     remove_file("c.stitch")
     expect quit(program, "q") is none and screen(program).contains("Not saved")
@@ -537,9 +486,9 @@ test "a change that she has undone still counts, and p finds that its file has g
   scenarios.run(main, autostart: false, () => {
     program = start("c.stitch", " 0 stitches")
     program.type_text(" u")
-    _ = tasks.sleep(3s)
+    wait_for_save()
     remove_file("c.stitch")
-    _ = tasks.sleep(3s)
+    wait_for_save()
     expect not screen(program).contains("Not saved")
 
     press(program, "p", "Printed 4 pages")
@@ -567,7 +516,7 @@ test "q needs no room on the disk for a chart that's in its file" with scenarios
   scenarios.run(main, autostart: false, () => {
     program = start("c.stitch", " 0 stitches")
     press(program, "f", "2,400 stitches")
-    _ = tasks.sleep(3s)
+    wait_for_save()
     main_host().edit_disk(disk => disk.free_bytes = 0)
     expect quit(program, "q") == 0
   })
@@ -579,7 +528,7 @@ type Happenings = List<Happening> where it.size <= 6
 
 test "whatever has happened to its file, a chart that she changed is kept" (
   happenings: Happenings,
-  way: WayOut,
+  way: GentleWayOut,
 ) with scenarios {
   // Happenings at random seldom leave time for a change to be saved, so these lead up to that.
   opening: List<Happening> = each([:stitch, :pause], [:stitch, :undo, :print], [])
@@ -601,7 +550,7 @@ test "whatever has happened to its file, a chart that she changed is kept" (
           has_changed = true
         }
         :print => program.type_text("p")
-        :pause => _ = tasks.sleep(3s)
+        :pause => wait_for_save()
         :remove => if read_file_bytes("c.stitch") is not none { remove_file("c.stitch") }
         :empty => write_file("c.stitch", "")
         :replace => write_file("c.stitch", other)
@@ -630,7 +579,7 @@ test "whatever has happened to its file, a chart that she changed is kept" (
   })
 }
 
-type Ways = List<(Gap, WayOut)> where it.size <= 4
+type Ways = List<(Gap, GentleWayOut)> where it.size <= 4
 
 table Gap | length: Duration {
   at_once | 0s
@@ -638,8 +587,10 @@ table Gap | length: Duration {
   soon    | 300ms
 }
 
-test "once it's ending, no other way out stops the save or the rescue" (first: WayOut, more: Ways)
-    with scenarios {
+test "once it's ending, no other way out stops the save or the rescue" (
+  first: GentleWayOut,
+  more: Ways,
+) with scenarios {
   (is_emptied, busy_with) = (each(false, true), each("", "p"))
   scenarios.run(main, autostart: false, () => {
     kept = saved_after("f")
