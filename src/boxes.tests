@@ -1,7 +1,9 @@
 // Boxes, as she uses them from the keyboard.
 import ./motif { black, box_motif, motif, with_motif }
 import ./samples { Sketch, back, chart_of, full, red }
-import ./typing { Sitting, delete, down, escape, far_down, far_right, left, new_chart, right, up }
+import ./typing {
+  Sitting, backspace, delete, down, escape, far_down, far_right, left, new_chart, right, up,
+}
 
 test "arrows stretch a box in any direction, as far as the edge" {
   var sitting = new_chart()
@@ -19,7 +21,7 @@ test "Delete erases a box's squares and the backstitches with both ends in it, a
   before = copy sitting.chart()
   expect sitting.press(" \rfu").contains("Box, 2 by 2") and sitting.chart() == before
 
-  expect not sitting.press(each(delete, "\x7f")).contains("Box")
+  expect not sitting.press(each(delete, backspace)).contains("Box")
   expect sitting.has_just([
     back((2, 0), (3, 0), black),
     back((3, 0), (4, 0), black),

@@ -1,5 +1,5 @@
 import ./samples { back, blue, chart_of, full, half, pink, red }
-import ./typing { Sitting, clear, delete, down, escape, new_chart, right }
+import ./typing { Sitting, delete, down, escape, new_chart, right, set }
 
 // Each way that she can change a chart. Each ends on the drawing screen, and is at most one change.
 table Gesture | keys: Text {
@@ -17,8 +17,8 @@ table Gesture | keys: Text {
   recolor     | "c310\r{escape}"
   remove      | "-"
   retitle     | "s!\r"
-  widen       | "s{down}{clear}8\r"
-  narrow      | "s{down}{clear}3\r{escape}"
+  widen       | set(:width, "8")
+  narrow      | set(:width, "3") + escape
   take_offer  | "l\r{escape}"
   undo        | "u"
   redo        | "r"

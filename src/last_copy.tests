@@ -6,7 +6,7 @@ import ./stitcher
 import ./stitches { Stitch }
 import ./symbols { Symbol }
 import ./typing {
-  Sitting, clear, delete, down, escape, far_down, far_right, left, new_chart, right, up,
+  Sitting, delete, down, escape, far_down, far_right, left, new_chart, right, set_all, up,
 }
 
 // Copies the motif, and drops the copy.
@@ -141,7 +141,7 @@ test "a thread that isn't in the last copy can be removed" {
 test "the last copy comes back whole to a chart that has shrunk past its box" {
   var sitting = Sitting(chart_of(40, 60, motif(30, 50)))
   _ = sitting.press("Vy{escape}")
-  _ = sitting.press("V{delete}s{down}{clear}2{down}{clear}3\r")
+  _ = sitting.press("V{delete}" + set_all([(:width, "2"), (:height, "3")]))
   screen = sitting.press("Y= ")
   expect screen.contains("Copy, 3 by 2") and screen.contains("off the chart")
   expect sitting.press("o ").contains("2 × 3, 4 stitches")

@@ -4,7 +4,7 @@ import server/scenarios { HostProcess, main_host, read_file, read_file_bytes, wr
 import ./main
 import ./paper { Leaf }
 import ./running { press, quit, screen, start, wait_for_save }
-import ./typing { clear, right }
+import ./typing { right, set }
 
 // Starts a new chart, and makes one cross each of three threads that the PDF can't spell.
 fn start_with_foreign_threads() -> HostProcess {
@@ -27,7 +27,7 @@ test "a print says where it lost letters, for as long as it says that it printed
     press(program, "p", "Printed 4 pages")
     expect screen(program).contains("Letters printed as ? in 3 threads (first: ГАММА 0042)")
 
-    press(program, "s{clear}Łąka\rp", "as ? in the title and 3 threads (first: ГАММА 0042)")
+    press(program, set(:title, "Łąka") + "p", "as ? in the title and 3 threads (first: ГАММА 0042)")
     expect screen(program).contains("Printed 4 pages")
     press(program, right, "? help")
     expect not screen(program).contains("Printed") and not screen(program).contains("Letters")
@@ -38,7 +38,8 @@ test "a print says where it lost letters, for as long as it says that it printed
 test "accents, her own ? and a thread with no stitches bring no warning" with scenarios {
   scenarios.run(main.main, autostart: false, () => {
     program = start("a.stitch", " 0 stitches")
-    press(program, "s{clear}Café Œuvre – why?\r aГамма 0042, Алый, #c8102e\rp", "Printed 4 pages")
+    program.type_text(set(:title, "Café Œuvre – why?"))
+    press(program, " aГамма 0042, Алый, #c8102e\rp", "Printed 4 pages")
     expect screen(program).contains("ГАММА 0042") and not screen(program).contains("Letters")
     expect quit(program, "q") == 0
   })
@@ -47,7 +48,7 @@ test "accents, her own ? and a thread with no stitches bring no warning" with sc
 test "the print, its lost letters and a failed save are all on the screen together" with scenarios {
   scenarios.run(main.main, autostart: false, () => {
     program = start_with_foreign_threads()
-    press(program, "s{clear}Łąka\r", "Łąka")
+    press(program, set(:title, "Łąka"), "Łąka")
     wait_for_save()
     expect read_file_bytes("a.stitch") is not none
     write_file("a.stitch", "somebody else's")
@@ -110,7 +111,7 @@ test "a print warns of just the title and the threads that have gained a ? on pa
 ) with scenarios {
   scenarios.run(main.main, autostart: false, () => {
     program = start("a.stitch", " 0 stitches")
-    var keys = "s{clear}{tagged("#T", title)}\r"
+    var keys = set(:title, tagged("#T", title))
     for at, thread in threads {
       keys.add("a{tagged("#C{at}", thread.code)}, {tagged("#N{at}", thread.name)}, #2040c0\r")
     }

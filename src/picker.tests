@@ -1,6 +1,8 @@
 import ./catalog
 import ./samples { blue, chart_of, full, red }
-import ./typing { Sitting, clear, down, escape, new_chart, page_down, page_up, right, up }
+import ./typing {
+  Sitting, backspace, clear, down, escape, new_chart, page_down, page_up, right, up,
+}
 
 fn codes(sitting: Sitting) -> List<Text> {
   sitting.chart().setup.palette.threads.map(thread => thread.floss.code)
@@ -162,7 +164,7 @@ table Retyping | keys: Text {
   one          | "1"
   three        | "3"
   zero         | "0"
-  backspace    | "\x7f"
+  backspace    | "{backspace}"
   afresh       | "{clear}"
   go_down      | "{down}"
   go_up        | "{up}"

@@ -4,7 +4,7 @@ import ./samples { back, blue, chart_of, falling, full, red }
 import ./stitcher
 import ./symbols { Symbol }
 import ./typing {
-  Sitting, clear, delete, down, escape, far_down, far_right, left, new_chart, right, up,
+  Sitting, delete, down, escape, far_down, far_right, left, new_chart, right, set, up,
 }
 
 const rose: Symbol = 2
@@ -163,7 +163,7 @@ test "u and r do nothing during a move" {
 
 test "a copy's top left stays on a chart that an undo shrinks" {
   var sitting = Sitting(chart_of(4, 2, [full(0, 0, red)]))
-  expect sitting.press("s{down}{clear}20\rbvy{far_right}u").contains("Column 4, row 1")
+  expect sitting.press("{set(:width, "20")}bvy{far_right}u").contains("Column 4, row 1")
   _ = sitting.press(" ")
   expect sitting.has_just([full(0, 0, red), full(3, 0, red)])
 }

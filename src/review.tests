@@ -1,6 +1,6 @@
 import ./samples { back, blue, chart_of, full, half, pink, red }
 import ./typing {
-  Sitting, backspace, clear, delete, down, escape, far_right, left, new_chart, right, up,
+  Sitting, backspace, delete, down, escape, far_right, left, new_chart, right, set, up,
 }
 
 // A pink speck between red and blue, and a pink half stitch far from everything.
@@ -72,13 +72,13 @@ test "the keys go around the lone stitches, Backspace erases one, and q goes bac
 
 test "the carry distance that's set up is the one that's used" {
   var sitting = speckled()
-  expect sitting.press("s{down.repeat(8)}\x1513\rl").contains("No lone stitches")
+  expect sitting.press(set(:carry, "13") + "l").contains("No lone stitches")
 }
 
 test "a lone backstitch on the chart's edge keeps its shape" {
   var sitting =
     Sitting(chart_of(2, 1, [full(0, 0, red), full(1, 0, red), back((2, 0), (2, 1), blue)]))
-  expect sitting.press("{with_back_strands(2)}l").contains("From 2, 0 to 2, 1")
+  expect sitting.press("{set(:back_strands, "2")}l").contains("From 2, 0 to 2, 1")
   _ = sitting.press("\r")
   expect sitting.chart().stitches().last() == back((2, 0), (2, 1), red)
 }
@@ -88,8 +88,6 @@ fn offered(screen: Str) -> List<Text> {
   (_, some(rest)) = screen.cut_text("Change it to:") else return []
   rest.split_text("DMC ").map(after => "DMC {after.cut(' ').0}")[1..]
 }
-
-fn with_back_strands(count: Int) -> Text { "s{down.repeat(7)}{clear}{count}\r" }
 
 // A red outline from (0, 0) to (2, 0), and a rose stitch made with this tool at column 2, row 2.
 fn rose_by_an_outline(tool: Str) -> Sitting {
@@ -103,7 +101,7 @@ test "an outline's color is offered for a lone cross only if it has as many stra
   screen = sitting.press("a310\rx{right}{right} {right} l")
   expect screen.contains("Lone stitch 1 of 1") and screen.contains("Column 2, row 2")
   expect offered(screen) == ["DMC 310"]
-  expect offered(sitting.press("q{with_back_strands(2)}l")) == ["DMC 321", "DMC 310"]
+  expect offered(sitting.press("q{set(:back_strands, "2")}l")) == ["DMC 321", "DMC 310"]
 }
 
 test "a cross with only a thinner outline near it has no offer, and can be erased" {

@@ -1,10 +1,10 @@
 import ./samples { chart_of, full, red }
 import ./setup { Fabric, Printing }
-import ./typing { Setting, Sitting, clear, down, escape, new_chart, set }
+import ./typing { Setting, Sitting, clear, down, escape, new_chart, set, set_all }
 
 test "the form changes the setup, as one step that can be undone" {
   var sitting = Sitting(chart_of(4, 2, []))
-  screen = sitting.press("s{clear}Roses{down}{clear}12{down.repeat(4)}{clear}black\r")
+  screen = sitting.press(set_all([(:title, "Roses"), (:width, "12"), (:fabric_color, "black")]))
   expect screen.contains("Roses") and screen.contains("12 × 2")
   expect sitting.chart().setup.fabric.color == shades.black
   expect sitting.press("u").contains("4 × 2")
@@ -13,7 +13,8 @@ test "the form changes the setup, as one step that can be undone" {
 test "a value that's out of range is refused, and nothing changes" {
   var sitting = Sitting(chart_of(4, 2, []))
   width = each("0", "1000", "wide", "", "99999999999999999999")
-  expect sitting.press("s!{down}{clear}{width}\r").contains("Width has to be 1 to 999 squares.")
+  expect sitting.press(set_all([(:title, "Roses"), (:width, width)]))
+    .contains("Width has to be 1 to 999 squares.")
   _ = sitting.press(escape)
   expect sitting.chart() == chart_of(4, 2, [])
 }
@@ -40,7 +41,7 @@ test "each number is taken at the top of its range, and refused past it" {
 
 test "the chart can't shrink past its stitches" {
   var sitting = Sitting(chart_of(4, 2, [full(3, 0, red)]))
-  expect sitting.press("s{down}{clear}3\r").contains("off the edge")
+  expect sitting.press(set(:width, "3")).contains("off the edge")
 }
 
 test "each field reads back what it shows" (start: Setup) {

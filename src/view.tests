@@ -1,7 +1,7 @@
 import extra/tui { Run }
 import ./printout
 import ./samples { back, blue, chart_of, full, pink, red }
-import ./typing { Sitting, delete, down, escape, far_right, left, new_chart, right, up }
+import ./typing { Sitting, backspace, delete, down, escape, far_right, left, new_chart, right, up }
 
 test "stitches are drawn with their threads' symbols" {
   var sitting = Sitting(chart_of(4, 2, []))
@@ -118,7 +118,7 @@ const some_keys: List<Str> = [
   " ",
   " ",
   "\r",
-  "\x7f",
+  backspace,
   "x",
   "/",
   "\\",
