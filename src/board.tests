@@ -1,6 +1,6 @@
 import ./chart { Chart }
 import ./pieces { Purpose }
-import ./samples { Sketch, back, blue, chart_of, full, half, pink, red }
+import ./samples { Sketches, back, blue, chart_of, full, half, pink, red }
 import ./stitches { Stitch }
 
 // The cells of a board that has scrolled to the cursor.
@@ -44,8 +44,6 @@ fn Shown.square(self, square: Point) -> (Text, Color) {
 }
 
 const past_the_sketches = Point { x: 110, y: 60 }
-
-type Sketches = List<Sketch> where it.size <= 12
 
 test "a scrolled board shows each square's symbol and slant" (sketches: Sketches, zoom: Zoom) {
   all = sketches.filter(each => each.kind is not :back).map(each => each.stitch_from(102, 52))

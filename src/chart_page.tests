@@ -1,7 +1,8 @@
 // These tests print a whole PDF, and read its charts back with src/stitcher.
 import ./paper { Stamp, Stroke, distance }
 import ./samples {
-  Sketch, back, blue, chart_of, chart_with_threads, falling, full, half, pink, printed_as, red,
+  Sketch, Sketches, back, blue, chart_of, chart_with_threads, falling, full, half, pink, printed_as,
+  red,
 }
 import ./setup { Printing, Scale }
 import ./stitcher { ChartLeaf, Worked, chart_leaves, grid_leaves, squares_of }
@@ -85,8 +86,6 @@ fn at_the_seams(sketches: [Sketch], printing: Printing) -> Chart {
   all = sketches.map(sketch => sketch.stitch_from(x, y))
   printed_as(chart_of(x + 9, y + 9, all), printing)
 }
-
-type Sketches = List<Sketch> where it.size <= 20
 
 test "any stitches read back from the pages that meet at them" (
   sketches: Sketches,

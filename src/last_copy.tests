@@ -89,8 +89,7 @@ test "Y lifts the pen, and u under the copy leaves her the thread that she had a
 test "the last copy changes color with the chart" {
   var sitting = with_last_copy()
   _ = sitting.press("1c335\r{go(10, 10)}Y ")
-  key = stitcher.printed(sitting.chart()).filter(leaf => leaf.label("Key") is not none)
-  words = key[0].labels.map(label => label.text).join("|")
+  words = stitcher.words_on(sitting.chart(), "Key")
   expect words.contains("|DMC 335|Rose|2|2|DMC 310|Black|2|2|8 stitches in all|4|2|2")
   expect not words.contains("DMC 321") and sitting.has_just(motif() + motif(10, 10))
 }

@@ -5,31 +5,20 @@ import ./samples { back, blue, chart_of, chart_with_threads, floss, full, half, 
 import ./setup { Fabric }
 import ./shades { white }
 import ./stamps
-import ./stitcher { printed }
+import ./stitcher { printed, titled, words_on }
 import ./stitches { Stitch }
 import ./symbols { Symbol }
-
-// Returns the pieces of text on the sheets, in the order they were drawn, with | between them.
-fn words_on(all: [Sheet]) -> Text {
-  all
-    .flat_map(sheet => sheet.operators.lines().filter_map(line => {
-      (_, rest) = line.cut_text(" Td (")
-      Text(try (try rest).strip_suffix(") Tj ET"))
-    }))
-    .join("|")
-}
 
 test "the key has each thread that's used, with its counts" {
   made =
     chart_of(9, 9, [full(0, 0, red), full(1, 0, red), half(2, 0, red), back((0, 0), (1, 1), blue)])
-  expect words_on(key(shopping.list(made), made.setup))
-    .ends_with("|RED|Red|2|1|BLUE|Blue|1|4 stitches in all|2|1|1")
+  expect words_on(made, "Key").ends_with("|RED|Red|2|1|BLUE|Blue|1|4 stitches in all|2|1|1")
 }
 
 test "the shopping list has the fabric and the skeins" {
   made = chart_of(70, 28, List.filled_by(1960, at => full(at % 70, at / 70, blue)))
-  text = words_on(shopping_list(shopping.list(made), made.setup))
-  expect text.contains("Fabric: 14-count, at least 11.0 \\327 8.0 in")
+  text = words_on(made, "Shopping list")
+  expect text.contains("Fabric: 14-count, at least 11.0 × 8.0 in")
   expect text.contains("|BLUE|Blue|8.6 m|2|2 skeins in all|")
 }
 
@@ -40,19 +29,19 @@ test "a long key runs over several sheets, with every thread once" {
   var made = Chart(Setup { width: 72, palette: threads })
   _ = made.apply(:stitch(List.filled_by(count, at => Edit.put(full(at, 0, Symbol(at))))))
 
-  all = key(shopping.list(made), made.setup)
-  expect all.size == if count <= 26 { 1 } else if count == 27 { 2 } else { 3 }
-  for number in 0..count { expect words_on(all).count("|N{number}|") == 1 }
-  expect words_on(all).count("{count} stitches in all") == 1
-  expect words_on(shopping_list(shopping.list(made), made.setup)).count("Fabric:") == 1
+  expect titled(printed(made), "Key").size
+    == if count <= 26 { 1 } else if count == 27 { 2 } else { 3 }
+  words = words_on(made, "Key")
+  for number in 0..count { expect words.count("|N{number}|") == 1 }
+  expect words.count("{count} stitches in all") == 1
+  expect words_on(made, "Shopping list").count("Fabric:") == 1
 }
 
 // A row of a printed list, which is all that's level with a floss's code.
 data Row { leaf: Leaf, y: F64 }
 
 fn row_of(all: [Leaf], title: Str, code: Str) -> Row {
-  for leaf in all {
-    if leaf.label(title) is none { continue }
+  for leaf in titled(all, title) {
     label = leaf.labels.first_where(each => each.text == code) else continue
     return Row { leaf, y: label.start.1 - 4.0 }
   }

@@ -1,5 +1,5 @@
 import ./chart { Chart }
-import ./samples { Sketch, back, blue, chart_of, full, half, pink, red }
+import ./samples { Sketch, SparseSketches, back, blue, chart_of, full, half, pink, red }
 import ./setup { Strands }
 import ./typing { Sitting, down, right }
 
@@ -93,10 +93,8 @@ fn carrying(sketches: [Sketch], carry: Carry, strands: (Strands, Strands)) -> Ch
   made
 }
 
-type Sketches = List<Sketch> where it.size <= 10
-
 test "l shows each lone stitch once, with the colors within her carry in as many strands" (
-  sketches: Sketches,
+  sketches: SparseSketches,
   carry: Short,
   strands: (Strands, Strands),
 ) {
@@ -117,7 +115,7 @@ test "l shows each lone stitch once, with the colors within her carry in as many
 }
 
 test "taking an offer recolors just that stitch, and saves its thread start" (
-  sketches: Sketches,
+  sketches: SparseSketches,
   carry: Short,
   strands: (Strands, Strands),
   steps: Short,

@@ -79,8 +79,7 @@ test "a copy can be mirrored, and the printed key counts every copy" {
   ]
   expect sitting.has_just(motif() + motif(10) + mirrored)
 
-  key = stitcher.printed(sitting.chart()).filter(leaf => leaf.label("Key") is not none)
-  words = key[0].labels.map(label => label.text).join("|")
+  words = stitcher.words_on(sitting.chart(), "Key")
   expect words.contains("|DMC 321|Red|3|3|") and words.contains("|DMC 310|Black|3|3|")
   expect words.contains("|12 stitches in all|6|3|3")
   expect sitting.press("u").contains(" 8 stitches") and sitting.press("u").contains(" 4 stitches")

@@ -1,5 +1,5 @@
 // Compares boxes and pieces with a slow, plain model, which moves every stitch at every key.
-import ./samples { Sketch, chart_of }
+import ./samples { Sketches, chart_of }
 import ./stitches { Stitch }
 import ./typing { Sitting, delete, down, escape, far_down, far_right, left, right, up }
 
@@ -109,7 +109,6 @@ table Detour | keys: Text {
 
 type Detours = List<Detour> where it.size <= 3
 type Small = Int where 0 <= it < 8
-type Sketches = List<Sketch> where it.size <= 20
 type Gestures = List<Gesture> where it.size <= 10
 
 test "boxes and pieces do what the plain model does" (

@@ -1,6 +1,6 @@
 import ./paper { Frame, Spot }
 import ./samples {
-  Sketch, back, blue, chart_of, chart_with_threads, full, half, pink, printed_as, red,
+  Sketches, back, blue, chart_of, chart_with_threads, full, half, pink, printed_as, red,
 }
 import ./setup { Paper, Printing, Scale }
 import ./stitcher { ChartLeaf, chart_leaves, numbers_in, printed }
@@ -52,8 +52,6 @@ fn printed_count(page: ChartLeaf) -> Int {
   note = page.leaf.labels.first_where(label => label.text.contains(" on this page."))
   numbers_in(note?.text else panic("the page has no count"))[0]
 }
-
-type Sketches = List<Sketch> where it.size <= 20
 
 test "each page counts the stitches whose middles it owns, and the pages add up to the key" (
   sketches: Sketches,

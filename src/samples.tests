@@ -74,6 +74,11 @@ type Color = Int where 0 <= it < 3
 // A generated stitch that fits on a chart of 9 by 9, where stitches often meet.
 pub data Sketch { x: Small, y: Small, other_x: Small, other_y: Small, kind: Kind, color: Color }
 
+pub type Sketches = List<Sketch> where it.size <= 20
+
+// These are few enough that some are often lone.
+pub type SparseSketches = List<Sketch> where it.size <= 10
+
 pub fn Sketch.stitch(self) -> Stitch { @stitch_from(0, 0) }
 
 // The same stitch, moved so many squares right and down.

@@ -9,6 +9,16 @@ import ./stitches { Point, Shape, Slant, segments_between }
 
 pub fn printed(whole: Chart) -> List<Leaf> { paper.leaves(printout.make(whole).pdf) }
 
+// The sheets of the key or the shopping list, including those that continue it.
+pub fn titled(all: [Leaf], title: Str) -> List<Leaf> {
+  all.filter(leaf => leaf.label(title) is not none)
+}
+
+// The pieces of text on those sheets, in the order that they were drawn, with | between them.
+pub fn words_on(whole: Chart, title: Str) -> Text {
+  titled(printed(whole), title).flat_map(leaf => leaf.labels.map(label => label.text)).join("|")
+}
+
 // A stitch as the paper gives it, with the code of its floss.
 pub data Worked { shape: Shape, code: Text }
 
@@ -17,7 +27,7 @@ data Entry { code: Text, drawing: Text, color: shades.Rgb }
 
 // Each row begins with a symbol, a swatch and a code.
 fn read_key(all: [Leaf]) -> List<Entry> {
-  all.filter(leaf => leaf.label("Key") is not none).flat_map(leaf => {
+  titled(all, "Key").flat_map(leaf => {
     leaf.stamps.filter(stamp => stamp.center.0 < 60.0).map(stamp => Entry {
       code: leaf.words_at(stamp.center.1).cut('|').0,
       drawing: stamp.drawing,

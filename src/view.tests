@@ -1,6 +1,7 @@
 import extra/tui { Run }
 import ./printout
 import ./samples { back, blue, chart_of, full, pink, red }
+import ./symbols { Symbol }
 import ./typing { Sitting, backspace, delete, down, escape, far_right, left, new_chart, right, up }
 
 test "stitches are drawn with their threads' symbols" {
@@ -85,7 +86,8 @@ test "an Enter too many after the last lone stitch changes nothing" {
   expect sitting.press("l").contains("No lone stitches")
 
   _ = sitting.press("u")
-  expect sitting.chart().stitches().filter(stitch => stitch.thread != red) == [full(0, 0, pink)]
+  rose: Symbol = 1  // DMC 335 is the chart's second thread.
+  expect sitting.chart().stitches().filter(stitch => stitch.thread != red) == [full(0, 0, rose)]
 }
 
 test "Enter neither starts nor ends a line of backstitch" {
