@@ -9,9 +9,9 @@ import sys
 import time
 
 sys.path.insert(0, os.path.join(os.path.dirname(os.path.abspath(__file__)), "..", "test"))
-from driver import DOWN, LEFT, RIGHT, SIDE, UP, Program, repeat_design
-from ending_busy import all_lone, erase_and_end, take_chart, terminate
-from largest_piece import start_largest
+from charts import ALL_LONE_STITCHES, OUTLINED_STITCHES, start_all_lone, start_outlined, take_file
+from driver import Program
+from endings import erase_and_end, terminate
 
 
 def interrupt_twice(program):
@@ -20,17 +20,9 @@ def interrupt_twice(program):
     os.kill(program.pid, signal.SIGINT)
 
 
-def outlined():
-    program = start_largest()
-    program.press(f"/ b {RIGHT} {DOWN} {LEFT} {UP} x", " 5 stitches")
-    repeat_design(program, (1, 1), (SIDE, SIDE))
-    program.quit()
-    return take_chart()
-
-
 for chart, stitches, keys in [
-    (all_lone(), 991_008, "lp"),
-    (outlined(), SIDE * SIDE + 2 * SIDE * (SIDE + 1), "p"),
+    (take_file(start_all_lone()), ALL_LONE_STITCHES, "lp"),
+    (take_file(start_outlined()), OUTLINED_STITCHES, "p"),
 ]:
     for key in keys:
         for end in [Program.close_terminal, terminate, interrupt_twice]:

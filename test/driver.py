@@ -8,9 +8,22 @@ import struct
 import termios
 import time
 
-SIDE = 999
 UP, DOWN, RIGHT, LEFT, CLEAR, REDRAW = "\x1b[A", "\x1b[B", "\x1b[C", "\x1b[D", "\x15", "\x0c"
 DELETE, ESCAPE = "\x1b[3~", "\x1b"
+FAR_RIGHT, FAR_DOWN = "\x1b[1;2C", "\x1b[1;2B"
+
+# The fields of the form that s opens, from the top down.
+SETTINGS = [
+    "title", "width", "height", "fabric_count", "stitched_over", "fabric_color", "strands",
+    "back_strands", "carry", "paper", "print_size", "page_overlap",
+]
+
+
+def set_all(**changes):
+    """Returns the keys that open the form, retype these settings and press Enter."""
+    rows = [f"{CLEAR}{changes[name]}" if name in changes else "" for name in SETTINGS]
+    last = max(SETTINGS.index(name) for name in changes)
+    return f"s{DOWN.join(rows[: last + 1])}\r"
 
 
 class Program:
@@ -71,22 +84,3 @@ class Program:
     def quit(self):
         self.type("q")
         assert self.wait() == 0
-
-
-def expect_only(names, stitches):
-    """The folder has just these files, and the last of them opens with so many stitches."""
-    assert sorted(os.listdir()) == names, os.listdir()
-    program = Program(names[-1])
-    program.press("", f"{SIDE} × {SIDE}")
-    program.press(REDRAW, f"{SIDE}, {stitches:,} st", patience=10)
-    program.quit()
-
-
-def repeat_design(program, size, wanted):
-    """Copies the design across and then down, doubling it each time, until it's the size wanted."""
-    for near, far, length, end in zip([RIGHT, DOWN], ["\x1b[1;2C", "\x1b[1;2B"], size, wanted):
-        while length < end:
-            distance = min(length, end - length)
-            program.press(f"Vy{far * (distance // 10)}{near * (distance % 10)} {ESCAPE}s", "Title")
-            program.press(ESCAPE, "Space stitch")
-            length += distance

@@ -3,16 +3,15 @@
 import os
 import time
 
-from driver import CLEAR, DOWN, SIDE, Program, expect_only
+from charts import SIDE, start_largest
+from driver import Program
+from endings import expect_only
 
 CONTROL_C = "\x03"
 
 
 def fill_and_end(is_emptied, gaps, closes):
-    program = Program()
-    program.press("", "0 stitches")
-    program.press(f"s{DOWN}{CLEAR}{SIDE}{DOWN}{CLEAR}{SIDE}\r", f"{SIDE} × {SIDE}")
-    program.quit()
+    start_largest().quit()
 
     program = Program()
     program.press("", "0 stitches")

@@ -2,11 +2,10 @@
 """Fills, reviews, prints and reopens the largest chart in the built program, and reads its PDF."""
 import re
 
-from driver import CLEAR, DOWN, RIGHT, SIDE, Program
+from charts import SIDE, start_largest
+from driver import DOWN, RIGHT, Program
 
-first = Program()
-first.press("", "0 stitches")
-first.press(f"s{DOWN}{CLEAR}{SIDE}{DOWN}{CLEAR}{SIDE}\r", f"{SIDE} × {SIDE}")
+first = start_largest()
 first.press("f", "998,001 stitches")
 first.press(f"a335\rb {RIGHT} x{DOWN * 8} ", "998,002 stitches")
 first.press("l", "Lone stitch 1 of 2")
