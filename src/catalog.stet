@@ -86,17 +86,6 @@ pub fn search(query: Str) -> List<Floss> {
     })
 }
 
-// Returns the number, if that's all that the query has besides "DMC".
-pub fn only_number(query: Str) -> Str? {
-  [number] = query.words().filter(word => not word.equals_no_case_ascii("DMC")) else return none
-  if number.bytes.all(byte => byte.is_digit()) { number } else { none }
-}
-
-// Returns the floss with exactly this number. B5200 is often written without its letter.
-pub fn with_number(number: Str) -> Floss? {
-  search(number).first_where(floss => floss.code == "DMC {number}" or floss.code == "DMC B{number}")
-}
-
 fn described(query: Str) -> Floss? {
   [code, name, color_text] = query.split(',').map(field => unicode.trim(field)) else return none
   color = try shades.parse(color_text)
