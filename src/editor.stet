@@ -188,6 +188,12 @@ pub fn Editor.remove_thread(edit self) {
   @set_up(changed)
 }
 
+// What came of an undo or a redo.
+pub type StepOutcome =
+  | done
+  | dropped_piece  // It was done, and took away one of the floating piece's threads.
+  | no_step        // There was nothing to undo, or to redo.
+
 // Whether the thread that was in the needle still is, if it's in the chart. One step of the history
 // can't give its symbol to another.
 spec fn keeps_thread(before: Editor, after: Editor) -> Bool {
@@ -196,24 +202,22 @@ spec fn keeps_thread(before: Editor, after: Editor) -> Bool {
   }
 }
 
-pub fn Editor.undo(edit self) -> Bool {
+pub fn Editor.undo(edit self) -> StepOutcome {
   claim keeps_thread(old self, self)
 
   position = @needle_position()
   is_undone = @history.undo()
   @settle(position)
-  @settle_piece()
-  is_undone
+  if is_undone { @settle_piece() } else { :no_step }
 }
 
-pub fn Editor.redo(edit self) -> Bool {
+pub fn Editor.redo(edit self) -> StepOutcome {
   claim keeps_thread(old self, self)
 
   position = @needle_position()
   is_redone = @history.redo()
   @settle(position)
-  @settle_piece()
-  is_redone
+  if is_redone { @settle_piece() } else { :no_step }
 }
 
 // Brings the cursor and the needle back within a chart or a palette that may have shrunk. If her

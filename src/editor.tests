@@ -30,7 +30,7 @@ test "a fill stops at a diagonal wall, and is undone in one step" {
   var editor = Editor(chart_of(3, 3, [full(2, 0, blue), full(1, 1, blue), full(0, 2, blue)]))
   editor.fill()
   expect editor.chart().stitches()[3..] == [full(0, 0, red), full(1, 0, red), full(0, 1, red)]
-  expect editor.undo() and editor.chart().stitches().size == 3
+  expect editor.undo() is :done and editor.chart().stitches().size == 3
 }
 
 test "a fill stops at another thread, and at another kind of stitch" {
@@ -101,9 +101,9 @@ test "undo goes back through every chart that there was, and redo forward" (step
   }
 
   for version in reverse versions[..versions.size - 1] {
-    expect editor.undo() and editor.chart() == version
+    expect editor.undo() is :done and editor.chart() == version
   }
 
-  expect not editor.undo()
-  for version in versions[1..] { expect editor.redo() and editor.chart() == version }
+  expect editor.undo() is :no_step
+  for version in versions[1..] { expect editor.redo() is :done and editor.chart() == version }
 }

@@ -177,7 +177,9 @@ pub fn Editor.drop_selection(edit self) {
 
 // An undo or a redo can take away one of a floating piece's threads. That thread's symbol could
 // then go to another, so the piece has to be dropped at once.
-fn Editor.settle_piece(edit self) {
-  piece = @piece() else return
-  if not piece.threads.all(thread => @setup().palette.has(thread)) { @selection = none }
+fn Editor.settle_piece(edit self) -> StepOutcome {
+  piece = @piece() else return :done
+  if piece.threads.all(symbol => @setup().palette.has(symbol)) { return :done }
+  @selection = none
+  :dropped_piece
 }

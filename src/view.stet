@@ -3,7 +3,7 @@ import extra/term_ui as ui
 import extra/tui { Event, Key, Style }
 import ./app { App, Message }
 import ./board
-import ./editor { Selection }
+import ./editor { Selection, StepOutcome }
 import ./picker { Picker }
 import ./pieces { Purpose }
 import ./review
@@ -159,12 +159,8 @@ fn handle_drawing_key(edit state: App, key: Key) -> Bool {
       state.show_review(found)
     }
     :char('t') => state.screen = :totals(shopping.list(state.editor.chart()))
-    :char('u') => if not state.editor.undo() {
-      state.message = Message { text: "Nothing to undo." }
-    }
-    :char('r') => if not state.editor.redo() {
-      state.message = Message { text: "Nothing to redo." }
-    }
+    :char('u') => undo(edit state)
+    :char('r') => redo(edit state)
     :char('p') => state.request = :print
     else => return false
   }
@@ -199,19 +195,27 @@ fn handle_piece_key(edit state: App, key: Key, purpose: Purpose) -> Bool {
     :char(' ') => if not state.editor.put_down() {
       state.message = Message { text: "Not put down: a stitch would be off the chart." }
     }
-    :char('u') | :char('r') if purpose is :copying => {
-      _ = handle_drawing_key(edit state, key)
-      if state.editor.selection is none {
-        state.message = Message {
-          text: "The piece was dropped, since that took away one of its threads.",
-        }
-      }
-    }
+    :char('u') if purpose is :copying => undo(edit state)
+    :char('r') if purpose is :copying => redo(edit state)
     :escape => state.editor.drop_selection()
     else => return false
   }
 
   true
+}
+
+fn undo(edit state: App) { state.message = step_message(state.editor.undo(), "undo") }
+
+fn redo(edit state: App) { state.message = step_message(state.editor.redo(), "redo") }
+
+fn step_message(outcome: StepOutcome, verb: Str) -> Message {
+  match outcome {
+    :done => Message {}
+    :dropped_piece => Message {
+      text: "The piece was dropped, since that took away one of its threads.",
+    }
+    :no_step => Message { text: "Nothing to {verb}." }
+  }
 }
 
 fn handle_review_key(edit state: App, event: Event) -> Bool {
