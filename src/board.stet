@@ -1,10 +1,11 @@
 // Draws the chart's grid on the terminal.
-import extra/tui { Color, Frame, Style }
+import extra/tui { Frame, Style }
 import ./areas { Area }
 import ./braille { Drawing }
 import ./editor { Editor }
 import ./shades { Rgb, hex }
 import ./stitches { Place, Point }
+import ./styles { terminal_color }
 import ./symbols { Symbol }
 
 // How many columns and rows of the terminal a square takes.
@@ -23,13 +24,6 @@ const top_margin = 1
 const attention = hex(0xff00c8)
 const selection_tint = hex(0x1e8cff)
 const highlight = Style { color: :rgb(0, 0, 0), background: :rgb(255, 214, 0), bold: true }
-
-pub fn terminal_color(color: Rgb) -> Color { :rgb(color.red, color.green, color.blue) }
-
-// The style for writing on this color.
-pub fn on(paper: Rgb) -> Style {
-  Style { color: terminal_color(paper.ink()), background: terminal_color(paper) }
-}
 
 // Draws the part of the chart around the cursor, scrolling as little as it can. The stitches at
 // the `flagged` places stand out.
@@ -104,7 +98,7 @@ fn draw_selvage(edit frame: Frame, editor: Editor, viewport: Viewport, last: Poi
     + List.filled_by(columns + 1, column => (column, rows))
   for (column, row) in cells {
     paper = square_color(editor, viewport.square_at(column, row))
-    frame.put(left_margin + column, top_margin + row, " ", on(paper))
+    frame.put(left_margin + column, top_margin + row, " ", styles.on(paper))
   }
 }
 
@@ -120,8 +114,8 @@ fn square_color(editor: Editor, square: Point) -> Rgb {
   if stitch.shape is :full(_) { color } else { color.toward(cloth, 50) }
 }
 
-// Returns the two characters that stand for a square.
-fn square_text(editor: Editor, square: Point) -> Text {
+// Returns the two characters that stand for a square: its thread's symbol, and any slant.
+fn square_symbol(editor: Editor, square: Point) -> Text {
   stitch = editor.shown_at(:square(square)) else return "· "
   slant = match stitch.shape {
     :half(_, :rising) => "/"
@@ -146,7 +140,7 @@ fn draw_square(
   is_flagged: Bool,
 ) {
   paper = if is_flagged { attention } else { square_color(editor, square) }
-  var style = Style { ..on(paper), underline: is_flagged }
+  var style = Style { ..styles.on(paper), underline: is_flagged }
   if editor.shown_at(:square(square)) is none {
     style.color = terminal_color(paper.toward(paper.ink(), 35))
   }
@@ -157,7 +151,7 @@ fn draw_square(
   }
 
   (column, row) = viewport.text_cell(square)
-  frame.put(column, row, square_text(editor, square), style)
+  frame.put(column, row, square_symbol(editor, square), style)
 }
 
 // Draws the backstitches as far as the corner `last`, and the line that's being drawn.
@@ -229,7 +223,7 @@ fn draw_cursor(edit frame: Frame, editor: Editor, viewport: Viewport) {
   }
 
   (column, row) = viewport.text_cell(editor.cursor)
-  frame.put(column, row, square_text(editor, editor.cursor), highlight)
+  frame.put(column, row, square_symbol(editor, editor.cursor), highlight)
   frame.cursor = (column, row)
 }
 

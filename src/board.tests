@@ -1,3 +1,4 @@
+import extra/tui { Color }
 import ./chart { Chart }
 import ./pieces { Purpose }
 import ./samples { Sketches, back, blue, chart_of, full, half, pink, red }

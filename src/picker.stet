@@ -1,10 +1,10 @@
 // The dialog that chooses a floss, for a new thread or in place of the one in the needle.
 import extra/term_ui as ui
 import extra/tui { Run, Style }
-import ./board
 import ./catalog
 import ./editor { Editor }
 import ./palette { Floss }
+import ./styles
 
 const how_to_describe = "Or describe any floss: Anchor 46, Crimson, #c8102e"
 
@@ -100,7 +100,7 @@ fn Picker.apply(edit self, floss: Floss, edit current: Editor) -> Bool {
 
 fn floss_line(floss: Floss) {
   // The color is the text's as well as the background's, so that it survives being highlighted.
-  color = board.terminal_color(floss.color)
+  color = styles.terminal_color(floss.color)
   ui.styled_text(
     [
       Run { text: "   ", style: Style { color, background: color } },

@@ -1,11 +1,11 @@
 // The column beside the board.
 import extra/term_ui as ui
 import extra/tui { Run, Style }
-import ./board
 import ./editor { Editor }
 import ./palette { Palette }
 import ./review { Review }
 import ./stitches { Point }
+import ./styles
 import ./symbols { Symbol }
 
 pub const width = 27
@@ -18,7 +18,11 @@ pub fn while_drawing(current: Editor) {
   ui.separator()
   ui.label(activity(current))
   ui.label(
-    if current.is_on_corners() { corner_text(current.cursor) } else { square_text(current.cursor) }
+    if current.is_on_corners() {
+      corner_position(current.cursor)
+    } else {
+      square_position(current.cursor)
+    }
   )
   ui.separator()
   if current.thread() is none { ui.label("Press a to add a thread.") }
@@ -42,7 +46,7 @@ pub fn while_reviewing(found: Review, current: Editor) {
   ui.label("Carrying {setup.carry.with_noun("square", "squares")}")
   ui.separator()
   ui.label(match stitch.place() {
-    :square(square) => square_text(square)
+    :square(square) => square_position(square)
     :line(line) => "From {line.from.x}, {line.from.y} to {line.to.x}, {line.to.y}"
   })
 
@@ -60,8 +64,8 @@ pub fn while_reviewing(found: Review, current: Editor) {
 }
 
 // Squares are numbered from 1, and the lines of the grid from 0.
-fn square_text(square: Point) -> Text { "Column {square.x + 1}, row {square.y + 1}" }
-fn corner_text(corner: Point) -> Text { "Corner {corner.x} across, {corner.y} down" }
+fn square_position(square: Point) -> Text { "Column {square.x + 1}, row {square.y + 1}" }
+fn corner_position(corner: Point) -> Text { "Corner {corner.x} across, {corner.y} down" }
 
 // Shows as many as fit, including the selected one.
 fn thread_list(threads: Palette, listed: [Symbol], selected: Size, is_numbered: Bool) {
@@ -78,7 +82,7 @@ fn thread_line(threads: Palette, symbol: Symbol, prefix: Str, is_selected: Bool)
   floss = threads.floss(symbol)
   runs: List<Run> = [
     Run { text: "{prefix} ", style: Style { dim: true } },
-    Run { text: " {symbols.glyph(symbol)} ", style: board.on(floss.color) },
+    styles.swatch(symbol, floss.color),
     Run { text: " {floss.code} {floss.name}", style: Style { reverse: is_selected } },
   ]
 

@@ -44,11 +44,7 @@ pub type Shape = full(Point) | half(Point, Slant) | back(Segment)
 // A place holds at most one stitch.
 pub type Place = square(Point) | line(Segment)
 
-pub table Kind | title: Str {
-  full         | "full stitch"
-  half         | "half stitch"
-  back         | "backstitch"
-}
+pub type Kind = full | half | back
 
 pub data Stitch { shape: Shape, thread: Symbol }
 

@@ -1,10 +1,9 @@
 // The dialog with the stitch totals and the shopping list.
 import extra/term_ui as ui
 import extra/tui { Run }
-import ./board
 import ./setup { Setup }
 import ./shopping { Item }
-import ./symbols
+import ./styles
 
 // Returns true when the dialog should close.
 pub fn show(items: [Item], of: Setup) -> Bool {
@@ -32,8 +31,7 @@ pub fn show(items: [Item], of: Setup) -> Bool {
 
 fn item_line(item: Item) {
   (total, floss) = (item.total, item.total.thread.floss)
-  swatch = Run { text: " {symbols.glyph(total.thread.symbol)} ", style: board.on(floss.color) }
-  line(swatch, "{floss.code} {floss.name}", [
+  line(styles.swatch(total.thread.symbol, floss.color), "{floss.code} {floss.name}", [
     total.full.with_commas(),
     total.half.with_commas(),
     total.back.with_commas(),
