@@ -14,8 +14,11 @@ pub table Zoom | columns: Int | rows: Int {
   close        | 4            | 2
 }
 
-// `left` and `top` are the first column and row of squares that are shown.
-pub data Viewport { zoom: Zoom = :normal, left: Int = 0, top: Int = 0 }
+// `shown` has the squares that were last drawn on the screen.
+pub data Viewport {
+  zoom: Zoom = :normal,
+  shown: Area = Area { left: 0, top: 0, right: 0, bottom: 0 },
+}
 
 // The room for the rulers.
 const left_margin = 4
@@ -25,33 +28,33 @@ const attention = hex(0xff00c8)
 const selection_tint = hex(0x1e8cff)
 const highlight = Style { color: :rgb(0, 0, 0), background: :rgb(255, 214, 0), bold: true }
 
-// Draws the part of the chart around the cursor, scrolling as little as it can. The stitches at
-// the `flagged` places stand out.
+// Draws the part of the chart around the cursor. The stitches at the `flagged` places stand out.
 pub fn draw(edit frame: Frame, editor: Editor, edit viewport: Viewport, flagged: Set<Place>) {
-  // One column and one row are kept for the corners along the right and the bottom.
-  across = max((frame.columns - left_margin - 1) / viewport.zoom.columns, 1)
-  down = max((frame.rows - top_margin - 1) / viewport.zoom.rows, 1)
-  (cursor, width, height) = (editor.cursor, editor.setup().width, editor.setup().height)
-  wanted = editor.selected_area() else areas.between(cursor, cursor)
-  viewport.left = scrolled(viewport.left, across, cursor.x, (wanted.left, wanted.right), width)
-  viewport.top = scrolled(viewport.top, down, cursor.y, (wanted.top, wanted.bottom), height)
-  right = min(viewport.left + across, width)
-  bottom = min(viewport.top + down, height)
-
-  draw_rulers(edit frame, viewport, right, bottom)
-  draw_selvage(edit frame, editor, viewport, Point { x: right, y: bottom })
-  for y in viewport.top..bottom {
-    for x in viewport.left..right {
+  viewport.scroll(editor, frame.columns, frame.rows)
+  draw_rulers(edit frame, viewport)
+  draw_selvage(edit frame, editor, viewport)
+  for y in viewport.shown.top..viewport.shown.bottom {
+    for x in viewport.shown.left..viewport.shown.right {
       square = Point { x, y }
       draw_square(edit frame, editor, viewport, square, flagged.has(:square(square)))
     }
   }
 
-  draw_outline(edit frame, editor, viewport, Point { x: right, y: bottom }, flagged)
+  draw_lines(edit frame, editor, viewport, gather_lines(editor, viewport, flagged))
   draw_cursor(edit frame, editor, viewport)
-  if editor.selected_area() is some(area) {
-    draw_edges(edit frame, area, viewport, Point { x: right, y: bottom })
-  }
+  if editor.selected_area() is some(area) { draw_edges(edit frame, area, viewport) }
+}
+
+// Chooses the squares to show in so many columns and rows, scrolling as little as it can.
+fn Viewport.scroll(edit self, editor: Editor, columns: Int, rows: Int) {
+  // One column and one row are kept for the corners along the right and the bottom.
+  across = max((columns - left_margin - 1) / @zoom.columns, 1)
+  down = max((rows - top_margin - 1) / @zoom.rows, 1)
+  (cursor, width, height) = (editor.cursor, editor.setup().width, editor.setup().height)
+  wanted = editor.selected_area() else areas.between(cursor, cursor)
+  left = scrolled(@shown.left, across, cursor.x, (wanted.left, wanted.right), width)
+  top = scrolled(@shown.top, down, cursor.y, (wanted.top, wanted.bottom), height)
+  @shown = Area { left, top, right: min(left + across, width), bottom: min(top + down, height) }
 }
 
 // Returns the first of `shown` squares along a side, so that they take in the `wanted` range,
@@ -65,26 +68,29 @@ fn scrolled(first: Int, shown: Int, cursor: Int, wanted: (Int, Int), side: Int) 
 
 // Returns the column and row of the terminal cell whose top left is this corner.
 fn Viewport.cell(self, x: Int, y: Int) -> (Int, Int) {
-  (left_margin + (x - @left) * @zoom.columns, top_margin + (y - @top) * @zoom.rows)
+  (left_margin + (x - @shown.left) * @zoom.columns, top_margin + (y - @shown.top) * @zoom.rows)
 }
 
 // Like `cell`, but counted from the first corner that's shown.
 fn Viewport.offset(self, x: Int, y: Int) -> (Int, Int) {
-  ((x - @left) * @zoom.columns, (y - @top) * @zoom.rows)
+  ((x - @shown.left) * @zoom.columns, (y - @shown.top) * @zoom.rows)
 }
 
 // The reverse of `offset`.
 fn Viewport.square_at(self, column: Int, row: Int) -> Point {
-  Point { x: @left + column / @zoom.columns, y: @top + row / @zoom.rows }
+  Point { x: @shown.left + column / @zoom.columns, y: @shown.top + row / @zoom.rows }
 }
 
-fn draw_rulers(edit frame: Frame, viewport: Viewport, right: Int, bottom: Int) {
+// How many columns and rows the squares that are shown take.
+fn Viewport.size(self) -> (Int, Int) { @offset(@shown.right, @shown.bottom) }
+
+fn draw_rulers(edit frame: Frame, viewport: Viewport) {
   muted = Style { dim: true }
-  for x in viewport.left..right {
+  for x in viewport.shown.left..viewport.shown.right {
     if (x + 1) % 5 == 0 { frame.put(viewport.cell(x, 0).0, 0, "{x + 1}", muted) }
   }
 
-  for y in viewport.top..bottom {
+  for y in viewport.shown.top..viewport.shown.bottom {
     if (y + 1) % 5 == 0 {
       frame.put(0, viewport.cell(0, y).1, "{y + 1}".pad_start(3), muted)
     }
@@ -92,8 +98,8 @@ fn draw_rulers(edit frame: Frame, viewport: Viewport, right: Int, bottom: Int) {
 }
 
 // Fills the column and the row that hold the last corners, for backstitch there to be drawn on.
-fn draw_selvage(edit frame: Frame, editor: Editor, viewport: Viewport, last: Point) {
-  (columns, rows) = viewport.offset(last.x, last.y)
+fn draw_selvage(edit frame: Frame, editor: Editor, viewport: Viewport) {
+  (columns, rows) = viewport.size()
   cells = List.filled_by(rows, row => (columns, row))
     + List.filled_by(columns + 1, column => (column, rows))
   for (column, row) in cells {
@@ -154,33 +160,28 @@ fn draw_square(
   frame.put(column, row, square_symbol(editor, square), style)
 }
 
-// Draws the backstitches as far as the corner `last`, and the line that's being drawn.
-fn draw_outline(
-  edit frame: Frame,
-  editor: Editor,
-  viewport: Viewport,
-  last: Point,
-  flagged: Set<Place>,
-) {
-  shown = editor.chart()
-  (columns, rows) = viewport.offset(last.x, last.y)
+// A line has its thread's color, unless it has to stand out. Few lines are on the screen, so the
+// color is looked up only as it's drawn.
+type Ink = thread(Symbol) | standing_out
 
-  // A line's ink is its thread, or none if it stands out. Few lines are on the screen, so colors
-  // are looked up afterward.
-  var drawing = Drawing.new<Symbol?>(columns + 1, rows + 1)
-  for place, stitch in shown.by_place {
+// Returns the dots of the chart's backstitch, with a floating piece's over them, and over those the
+// line that she has begun.
+fn gather_lines(editor: Editor, viewport: Viewport, flagged: Set<Place>) -> Drawing<Ink> {
+  (columns, rows) = viewport.size()
+  var drawing = Drawing.new<Ink>(columns + 1, rows + 1)
+  for place, stitch in editor.chart().by_place {
     :back(line) = stitch.shape else continue
     if editor.piece() is some(piece) and piece.takes_away(place) { continue }
     drawing.line(
       viewport.offset(line.from.x, line.from.y),
       viewport.offset(line.to.x, line.to.y),
-      if flagged.has(place) { none } else { stitch.thread },
+      if flagged.has(place) { :standing_out } else { :thread(stitch.thread) },
     )
   }
 
   if editor.piece() is some(piece) {
     piece.each_backstitch(editor.cursor, (from, to, thread) => {
-      drawing.line(viewport.offset(from.0, from.1), viewport.offset(to.0, to.1), thread)
+      drawing.line(viewport.offset(from.0, from.1), viewport.offset(to.0, to.1), :thread(thread))
     })
   }
 
@@ -188,10 +189,14 @@ fn draw_outline(
     drawing.line(
       viewport.offset(anchor.x, anchor.y),
       viewport.offset(editor.cursor.x, editor.cursor.y),
-      none,
+      :standing_out,
     )
   }
 
+  drawing
+}
+
+fn draw_lines(edit frame: Frame, editor: Editor, viewport: Viewport, drawing: Drawing<Ink>) {
   for (column, row), cell in drawing.cells {
     square = viewport.square_at(column, row)
 
@@ -202,10 +207,9 @@ fn draw_outline(
     if viewport.zoom is :close and is_on_symbol { continue }
 
     paper = square_color(editor, square)
-    color = if cell.ink is some(thread) {
-      shown.setup.palette.floss(thread).color
-    } else {
-      attention
+    color = match cell.ink {
+      :thread(symbol) => editor.setup().palette.floss(symbol).color
+      :standing_out => attention
     }
 
     ink = if color == paper { paper.ink() } else { color }
@@ -227,14 +231,14 @@ fn draw_cursor(edit frame: Frame, editor: Editor, viewport: Viewport) {
   frame.cursor = (column, row)
 }
 
-// Frames the area, as far as the corner `last`. This hides nothing that's been drawn, since the top
-// and the bottom are underlines, and the sides take only blank cells.
-fn draw_edges(edit frame: Frame, area: Area, viewport: Viewport, last: Point) {
+// Frames the area, as far as it's shown. This hides nothing that's been drawn, since the top and
+// the bottom are underlines, and the sides take only blank cells.
+fn draw_edges(edit frame: Frame, area: Area, viewport: Viewport) {
   drawn = frame.runs()
     .map(row => row.flat_map(run => run.text.char_list().map(char => (char, run.style))))
   (left, top) = viewport.cell(area.left, area.top)
   (right, bottom) = viewport.cell(area.right, area.bottom)
-  (columns, rows) = viewport.cell(last.x, last.y)
+  (columns, rows) = viewport.cell(viewport.shown.right, viewport.shown.bottom)
   (first_column, first_row) = (max(left, left_margin), max(top, top_margin))
   for row in first_row - 1..min(bottom, rows) {
     for column in first_column - 1..min(right, columns) {

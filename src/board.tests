@@ -20,7 +20,7 @@ fn shown_for(
   flagged: Set<Place> = Set(),
   first: Point = Point { x: 0, y: 0 },
 ) -> Shown {
-  var viewport = Viewport { zoom, left: first.x, top: first.y }, frame = Frame.new((56, 26))
+  var viewport = Viewport { zoom, shown: areas.between(first, first) }, frame = Frame.new((56, 26))
   draw(edit frame, editor, edit viewport, flagged)
   Shown {
     cells: frame.runs()
