@@ -49,7 +49,11 @@ These are the rules that neither SPEC.md nor README.md gives.
 - The colors offered for a lone stitch come with the most similar first. Full and half stitches go by Strands, and backstitch by Back strands, as they're set now. If there's no color to offer, the screen says so, and she can erase the stitch or keep it.
 
 ### Saving and ending
-- The chart is saved every two seconds while it has changes, at once while a piece floats, and as the program ends. A new chart gets its file when it's first changed or printed. A save has failed if it can't be written, even for an untouched chart that she prints. Once she has changed the chart, even if she has undone that since, it has also failed if the file no longer holds the chart, which is checked at each save, at each print and at the end. Such a file isn't made again, and saving carries on if it's put back as it was. After a rescued copy, the program fails with a message that names it. If no copy can be written, `Q` says so and doesn't quit. Once the program is ending, only a forced kill stops the save, the copy or the message. Ending has no time limit, and even waits for a terminal that has stalled and isn't closed.
+- The chart is saved every two seconds while it has changes, at once while a piece floats, and as the program ends. A new chart gets its file when it's first changed or printed. If a save fails, the screen says so until one succeeds, and `q` doesn't quit, even for an untouched chart that she has printed.
+
+  Once she has changed the chart, even if she has undone that since, a file that no longer holds it is a failed save too. That's checked at each save, at each print and at the end. A removed file isn't made again, but saving carries on if the file is put back as it was.
+
+  After a rescued copy, the program fails with a message that names it. If no copy can be written, `Q` says so and doesn't quit. Once the program is ending, only a forced kill stops the save, the copy or the message. Ending has no time limit, and even waits for a terminal that has stalled and isn't closed.
 
 ### Printing
 - The thread estimate is the length of each stitch on the front and the back, times its strands, plus 50% for starts, ends and carries. A skein is 8 m of six strands. Fabric has a margin of 3 inches on each side. A thread with no stitches isn't in the key or the shopping list.
