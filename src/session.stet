@@ -26,6 +26,10 @@ pub fn Session.show(edit self) {
 pub fn Session.finish(edit self) {
   claim if succeeds { Keeper.finish returned _ } else { Keeper.finish failed _ }
 
+  // What's saved or rescued is the chart that she's editing.
+  claim before Keeper.save(_, given, _) { identical(given, old @app.editor.history) }
+  claim before chart_file.rescue(kept) { kept == old @app.editor.chart() }
+
   @keeper.finish(@app.editor.history)
 }
 
@@ -43,6 +47,7 @@ fn Session.save_when_due(edit self) {
 // A failure stays on the screen until a save succeeds.
 fn Session.save_or_warn(edit self, needs_file: Bool = false) {
   claim @is_saved() == (last Keeper.save returned _)
+  claim before Keeper.save(_, given, _) { identical(given, old @app.editor.history) }
 
   @app.warning.clear()
   @keeper.save(@app.editor.history, needs_file) catch e {
@@ -59,6 +64,10 @@ fn Session.carry_out(edit self, request: Request) {
   claim before ui.quit() {
     last Keeper.save returned _ or last chart_file.rescue returned _
   }
+
+  // What's saved or rescued is the chart that she's editing.
+  claim before Keeper.save(_, given, _) { identical(given, old @app.editor.history) }
+  claim before chart_file.rescue(kept) { kept == old @app.editor.chart() }
 
   match request {
     :print => {
